@@ -1,0 +1,31 @@
+# Notes
+
+## Open questions
+SPEC.md leaves these to us. Each has an answer for now, which the owner should confirm.
+
+1. **What is the common policy?** We propose real days, upgrades from the next day, downgrades from
+   the next month, and one rounding for each month's bill. Postponing downgrades is what makes
+   customers of the thirty-day company pay more.
+2. **How did the old functions round, and who paid for the day of a change?** In both, the new plan
+   pays for that day. The thirty-day company, which we call Alder, rounds each credit and each
+   charge to the nearest cent. The real-day company, Birch, rounds each plan's daily rate down.
+3. **What undoes a change?** Asking again for the plan that was wanted before it. There's one odd
+   case. If a downgrade replaces an upgrade on the day it was asked for, and the customer asks for
+   the upgrade again on a later day, it's a new upgrade. The days between stay on the old plan.
+
+## Rules that must always hold
+1. Alder's setting bills what Alder's old function billed, to the cent, on every tested history.
+   So does Birch's.
+2. Nobody is shown a comparison unless that agreement was tested first, and held.
+3. Under the common policy, each of my days is charged under exactly one plan.
+4. Under the common policy, a change that I undo before it takes effect costs me nothing.
+5. I'm never charged under a plan before I've asked for it, and under the common policy a month
+   never costs more than the dearest plan that I was on.
+6. The comparison counts every customer once, and its totals are the sums of their bills.
+
+## Other rules
+- Bills are by calendar month. A history has no sign-up or cancellation partway through one.
+- A downgrade is a move to a cheaper plan than the one in force. A move to another plan at the same
+  price is treated as an upgrade.
+- Only one change waits at a time, so a new request replaces it.
+- Half a cent rounds up.
