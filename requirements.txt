@@ -1,0 +1,1 @@
+# files: legacy/alder.py legacy/birch.py
