@@ -1,0 +1,33 @@
+// Decides which plan is in force on each day of a month.
+import ./history { Month, Plan, Request, days_in }
+import ./policy { Policy, Timing }
+
+// Returns a plan for each day, starting with the 1st. `opening` is the plan as the month begins.
+pub fn daily_plans(opening: Plan, month: Month, settings: Policy) -> List<Plan> {
+  var plans = List.filled(days_in(month.period), opening)
+  for request in month.requests { apply(edit plans, request, settings) }
+  plans
+}
+
+// Returns the plan that the next month begins with. No change waits any longer than that, so it's
+// the same under every policy.
+pub fn closing_plan(opening: Plan, month: Month) -> Plan {
+  month.requests.last()?.plan else opening
+}
+
+// Rewrites the rest of the month, which withdraws any change that was still waiting.
+fn apply(edit plans: List<Plan>, request: Request, settings: Policy) {
+  held = plans[request.day - 1]
+  timing = if request.plan.price < held.price { settings.downgrades } else { settings.upgrades }
+  for index in request.day - 1..plans.size {
+    plans[index] = if has_started(timing, request.day, index + 1) { request.plan } else { held }
+  }
+}
+
+fn has_started(timing: Timing, asked_on: Int, day: Int) -> Bool {
+  match timing {
+    :at_once => day >= asked_on
+    :next_day => day > asked_on
+    :next_month => false
+  }
+}
