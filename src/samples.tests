@@ -1,6 +1,6 @@
 // Plans and histories that several modules' tests use.
 import time
-import ./history { History, Month, Plan, Request }
+import ./history { History, Month, Plan, Price, Request, days_in }
 
 pub const small = Plan { name: "Small", price: 10.00 }
 pub const medium = Plan { name: "Medium", price: 20.00 }
@@ -20,4 +20,27 @@ pub fn month_with(period: time.YearMonth, requests: [(Int, Plan)]) -> Month {
 pub fn two_months(first_plan: Plan, period: time.YearMonth, requests: [(Int, Plan)]) -> History {
   next = period.plus_months(1) else panic("a sample is far from the calendar's end")
   History { first_plan, months: [month_with(period, requests), Month { period: next }] }
+}
+
+// A generated history, as plain values. It has only four plans, so that requests often go back to
+// an earlier one, and their prices may be anything, including equal or zero.
+pub data Sketch { prices: [Price; 4], start: MonthOffset, months: SketchedMonths }
+pub type MonthOffset = Int where 0 <= it < 48
+pub type SketchedMonths = List<List<(time.Day, PlanIndex)>> where 1 <= it.size <= 4
+pub type PlanIndex = Int where 0 <= it < 4
+
+pub fn Sketch.plan(self, index: PlanIndex) -> Plan {
+  Plan { name: "Plan {index}", price: @prices[index] }
+}
+
+pub fn Sketch.history(self) -> History {
+  var months = List<Month>()
+  for index, requests in @months {
+    period =
+      january.plus_months(@start + index) else panic("a sample is far from the calendar's end")
+    dated = requests.map(((day, plan)) => (min(day, days_in(period)), @plan(plan)))
+    months.push(month_with(period, dated.sorted_by(request => request.0)))
+  }
+
+  History { first_plan: @plan(0), months }
 }

@@ -1,0 +1,68 @@
+import ./old_billing { OldBilling }
+import ./policy { Timing, alder, birch, common }
+import ./samples { Sketch, april, february, january, large, medium, small, two_months }
+
+test "Alder's setting matches its Python function" (sketch: Sketch) {
+  history = sketch.history()
+  expect bills(history, alder) == OldBilling.alder(history)
+}
+
+test "Birch's setting matches its Python function" (sketch: Sketch) {
+  history = sketch.history()
+  expect bills(history, birch) == OldBilling.birch(history)
+}
+
+test "the common policy charges each real day once" {
+  // (10.00 * 16 + 40.00 * 15) / 31
+  expect bills(two_months(small, january, [(16, large)]), common) == [24.52, 40.00]
+  expect bills(two_months(small, february, [(28, large)]), common) == [10.00, 40.00]
+  expect bills(two_months(large, april, [(1, small)]), common) == [40.00, 10.00]
+}
+
+test "half a cent rounds up" {
+  dearer = Plan { name: "Dearer", price: 10.01 }
+  expect bills(two_months(small, april, [(15, dearer)]), common) == [10.01, 10.01]
+  expect bills(two_months(small, april, [(16, dearer)]), common) == [10.00, 10.01]
+}
+
+test "a change that's undone in time is free under the common policy" {
+  requests = each([(9, large), (9, medium)], [(1, small), (30, medium)])
+  expect bills(two_months(medium, april, requests), common) == [20.00, 20.00]
+}
+
+// The common policy, put another way: a day costs its share of the highest price that the customer
+// wanted at any midnight of the month so far.
+fn common_model(history: History) -> List<Usd> {
+  var totals = List<Usd>(), wanted = history.first_plan.price
+  for month in history.months {
+    days = month.period.last_day().day
+    var highest = wanted, sum: Usd = 0
+    for day in 1..=days {
+      if wanted > highest { highest = wanted }
+      sum += highest
+      for request in month.requests {
+        if request.day == day { wanted = request.plan.price }
+      }
+    }
+
+    totals.push(sum.div(days, :half_up))
+  }
+
+  totals
+}
+
+test "the common policy matches a day-by-day model" (sketch: Sketch) {
+  history = sketch.history()
+  expect bills(history, common) == common_model(history)
+}
+
+test "no mix of settings gives a negative bill, or changes a quiet month's" (
+  sketch: Sketch,
+  settings: Policy,
+) {
+  history = sketch.history()
+  for index, invoice in invoices(history, settings) {
+    expect invoice.total >= 0
+    if history.months[index].requests.is_empty() { expect invoice.total == invoice.plans[0].price }
+  }
+}
