@@ -1,10 +1,18 @@
 // The single calculation that replaces both old functions.
-import ./history { History, Month, Plan, Usd }
+import ./history { History, Month, Plan, Usd, days_in }
 import ./policy { DayCount, Policy, Rounding }
 import ./schedule
 
 // `plans` has the plan that's in force on each day of the month.
 pub data Invoice { plans: List<Plan>, total: Usd }
+
+// There's one plan for each day of the month, each day costs an equal share of that plan's price,
+// and the total is their sum to the nearest cent.
+pub spec fn charges_each_day_once(invoice: Invoice, month: Month) -> Bool {
+  days = days_in(month.period)
+  error = invoice.total.units * days - invoice.plans.sum(plan => plan.price.units)
+  invoice.plans.size == days and -days < 2 * error <= days
+}
 
 // Returns the amount of each month's bill.
 pub fn bills(history: History, settings: Policy) -> List<Usd> {
@@ -12,6 +20,11 @@ pub fn bills(history: History, settings: Policy) -> List<Usd> {
 }
 
 pub fn invoices(history: History, settings: Policy) -> List<Invoice> {
+  claim result.size == history.months.size
+  claim if settings == policy.common {
+    every index, invoice in result { charges_each_day_once(invoice, history.months[index]) }
+  }
+
   var done = List<Invoice>(), opening = history.first_plan
   for month in history.months {
     done.push(invoice_for(opening, month, settings))
@@ -22,6 +35,14 @@ pub fn invoices(history: History, settings: Policy) -> List<Invoice> {
 }
 
 pub fn invoice_for(opening: Plan, month: Month, settings: Policy) -> Invoice {
+  claim if settings == policy.common { charges_each_day_once(result, month) }
+
+  // A month never costs more than the dearest of its plans, or less than the cheapest.
+  claim if settings == policy.common {
+    result.plans.any(plan => result.total <= plan.price)
+      and result.plans.any(plan => result.total >= plan.price)
+  }
+
   plans = schedule.daily_plans(opening, month, settings)
   Invoice { total: prorated(opening, plans, settings), plans }
 }
@@ -29,11 +50,17 @@ pub fn invoice_for(opening: Plan, month: Month, settings: Policy) -> Invoice {
 // Charges for the opening plan in full. When another plan starts, it credits what's left of the
 // old one and charges for as much of the new one.
 fn prorated(opening: Plan, plans: [Plan], settings: Policy) -> Usd {
+  require plans.size >= 1
+
   days = billed_days(settings.days, plans.size)
 
   // The sum is `days` times too large, which keeps fractions of a cent exact until the end.
   var scaled = opening.price.units * days, held = opening.price.units
   for index, plan in plans {
+    invariant if settings.days == :real and settings.rounding == :once {
+      scaled == plans[..index].sum(each => each.price.units) + held * (days - index)
+    }
+
     left = days_left(index + 1, days)
     scaled -= scaled_worth(held, left, days, settings.rounding)
     held = plan.price.units

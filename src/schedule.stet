@@ -4,9 +4,20 @@ import ./policy { Policy, Timing }
 
 // Returns a plan for each day, starting with the 1st. `opening` is the plan as the month begins.
 pub fn daily_plans(opening: Plan, month: Month, settings: Policy) -> List<Plan> {
+  claim result.size == days_in(month.period)
+
+  // Nobody is put on a plan before they've asked for it.
+  claim every index, plan in result {
+    plan == opening or was_asked_for(plan, index + 1, month.requests)
+  }
+
   var plans = List.filled(days_in(month.period), opening)
   for request in month.requests { apply(edit plans, request, settings) }
   plans
+}
+
+pub spec fn was_asked_for(plan: Plan, by_day: Int, requests: [Request]) -> Bool {
+  any request in requests { request.plan == plan and request.day <= by_day }
 }
 
 // Returns the plan that the next month begins with. No change waits any longer than that, so it's
