@@ -5,6 +5,9 @@ import ./policy { Policy, Timing }
 // Returns a plan for each day, starting with the 1st. `opening` is the plan as the month begins.
 pub fn daily_plans(opening: Plan, month: Month, settings: Policy) -> List<Plan> {
   claim result.size == days_in(month.period)
+  claim if settings == policy.common {
+    every index, plan in result { plan == common_plan_on(index + 1, opening, month.requests) }
+  }
 
   // Nobody is put on a plan before they've asked for it.
   claim every index, plan in result {
@@ -12,8 +15,25 @@ pub fn daily_plans(opening: Plan, month: Month, settings: Policy) -> List<Plan> 
   }
 
   var plans = List.filled(days_in(month.period), opening)
-  for request in month.requests { apply(edit plans, request, settings) }
+  for done, request in month.requests {
+    invariant if settings == policy.common {
+      every index, plan in plans {
+        plan == common_plan_on(index + 1, opening, month.requests[..done])
+      }
+    }
+
+    apply(edit plans, request, settings)
+  }
+
   plans
+}
+
+// The common policy's rule. The latest request leaves its own day and the earlier ones alone. The
+// later days get the plan that it asks for, unless that's a downgrade.
+pub spec fn common_plan_on(day: Int, opening: Plan, requests: [Request]) -> Plan {
+  latest = requests.last() else return opening
+  held = common_plan_on(min(day, latest.day), opening, requests[..requests.size - 1])
+  if day > latest.day and latest.plan.price >= held.price { latest.plan } else { held }
 }
 
 pub spec fn was_asked_for(plan: Plan, by_day: Int, requests: [Request]) -> Bool {
