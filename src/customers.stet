@@ -1,0 +1,88 @@
+// Makes up customers, each with a habit and a year of requests that follows it.
+import random { Rng }
+import time
+import ./company { Company }
+import ./history { History, Month, Plan, Request, days_in }
+
+pub const year = 2026
+
+const periods: List<time.YearMonth> =
+  List.filled_by(12, index => time.YearMonth { year, month: index + 1 })
+
+// These go from the cheapest to the dearest.
+const plans: List<Plan> = [
+  Plan { name: "Lite", price: 4.99 },
+  Plan { name: "Basic", price: 7.99 },
+  Plan { name: "Plus", price: 11.99 },
+  Plan { name: "Family", price: 17.99 },
+  Plan { name: "Pro", price: 29.00 },
+  Plan { name: "Business", price: 79.00 },
+]
+
+// `share` is the percentage of customers who have the habit.
+pub table Habit | description: Str             | share: F64 {
+  steady        | "never changes plan"         | 25
+  growing       | "upgrades"                   | 20
+  shrinking     | "downgrades"                 | 15
+  borrowing     | "upgrades for a few days"    | 10
+  slipping      | "undoes an upgrade that day" | 10
+  wavering      | "undoes a downgrade later"   | 10
+  last_minute   | "changes at a month's end"   | 10
+}
+
+pub type Number = Int where it >= 1
+pub data Id { company: Company, number: Number }
+pub data Customer { id: Id, habit: Habit, history: History }
+
+pub Id is Shown {
+  fn text(self) -> Text { "{@company.name}-{@number}" }
+}
+
+// A customer depends only on the seed and the id, so it's the same however many others there are.
+pub fn made_up(seed: Int, id: Id) -> Customer {
+  var rng = random.stream(i128(seed) * Company.all.size + Int(id.company), id.number)
+  chosen = rng.weighted(Habit.all.map(habit => habit.share)) else panic("the shares are positive")
+  habit = Habit.all[chosen]
+
+  // Starting between the ends leaves room for a first change in either direction.
+  var level = rng.between(1, plans.size - 2)
+  first_plan = plans[level]
+
+  busy_count = rng.between(1, 3)
+  busy_months = rng.sample(periods, busy_count)
+  var months = List<Month>()
+  for period in periods {
+    requests = if busy_months.has(period) {
+      act(habit, days_in(period), edit level, edit rng)
+    } else {
+      []
+    }
+
+    months.push(Month { period, requests })
+  }
+
+  Customer { id, habit, history: History { first_plan, months } }
+}
+
+// Returns one month's requests. `level` is the position in `plans` of the plan that the customer
+// wants. One who has run out of dearer or cheaper plans asks for the plan that they have.
+fn act(habit: Habit, days: Int, edit level: Int, edit rng: Rng) -> List<Request> {
+  dearer = min(level + rng.between(1, 2), plans.size - 1)
+  cheaper = max(level - rng.between(1, 2), 0)
+  day = rng.between(1, days)
+  early_day = rng.between(1, days - 7)
+  later_day = early_day + rng.between(1, 7)
+
+  moves: List<(Int, Int)> = match habit {
+    :steady => []
+    :growing => [(day, dearer)]
+    :shrinking => [(day, cheaper)]
+    :borrowing => [(early_day, dearer), (later_day, level)]
+    :slipping => [(day, dearer), (day, level)]
+    :wavering => [(early_day, cheaper), (later_day, level)]
+    :last_minute => [(days - rng.below(3), if rng.chance(0.5) { dearer } else { cheaper })]
+  }
+
+  if moves.last() is some((_, final)) { level = final }
+  moves.map(((on, to)) => Request { day: on, plan: plans[to] })
+}

@@ -1,0 +1,32 @@
+expect plans.map(plan => plan.price).is_sorted()
+expect Habit.all.sum(habit => habit.share) == 100
+expect "{Id { company: :birch, number: 7 }}" == "birch-7"
+
+test "any customer has a whole year, and only a steady one never asks for another plan" (
+  seed: Int,
+  id: Id,
+) {
+  customer = made_up(seed, id)
+  months = customer.history.months
+  requests = months.flat_map(month => month.requests)
+
+  expect months.size == 12 and months[0].period == time.YearMonth { year, month: 1 }
+  expect requests.any(request => request.plan != customer.history.first_plan)
+    == (customer.habit != :steady)
+}
+
+test "each company has its own customers, with every habit" {
+  alder = List.filled_by(100, index => made_up(1, Id { company: :alder, number: index + 1 }))
+  birch = List.filled_by(100, index => made_up(1, Id { company: :birch, number: index + 1 }))
+
+  expect alder.map(customer => customer.history) != birch.map(customer => customer.history)
+  expect Habit.all.all(
+    habit => (alder.any(c => c.habit == habit) and birch.any(c => c.habit == habit))
+  )
+}
+
+test "the seed decides the history" {
+  id = Id { company: :alder, number: 1 }
+  expect made_up(1, id) == made_up(1, id)
+  expect made_up(1, id) != made_up(2, id)
+}
