@@ -20,3 +20,9 @@ pub data History { first_plan: Plan, months: List<Month> }
     every i in 1..months.size { months[i - 1].period.months_until(months[i].period) == 1 }
 
 pub fn days_in(period: time.YearMonth) -> Int { time.days_in_month(period.year, period.month) }
+
+pub fn Month.date_of(self, request: Request) -> Text { "{@period}-{request.day.zero_pad(2)}" }
+
+pub Plan is Shown {
+  fn text(self) -> Text { "{@name} (${@price})" }
+}

@@ -1,0 +1,35 @@
+import ./samples { april, large, small, two_months }
+
+// The four months have 15, 21, 28 and 36 pairs of days, and there are 64 choices of plans for each.
+test "both settings agree with Python on the edge cases and the made-up customers" {
+  expect check_all(1, 50) == 100 * 64 + 2 * 50
+}
+
+test "one cent of difference, or a missing month, is a mismatch" {
+  history = two_months(small, april, [(16, large)])
+  wrong: List<Usd> = each([25.01, 40.00], [25.00, 39.99], [25.00])
+
+  OldBilling.alder.answer_next(wrong)
+  expect check(history) fails Mismatch { company: :alder, .. }
+
+  OldBilling.birch.answer_next(wrong)
+  expect check(history) fails Mismatch { company: :birch, .. }
+}
+
+test "a mismatch is explained in full" {
+  history = two_months(small, april, [(6, large)])
+  mismatch = Mismatch {
+    company: :birch,
+    history,
+    old_bills: [35.01, 40.00],
+    new_bills: [35.00, 40.00],
+  }
+
+  expect mismatch.explanation() == """
+    Birch's setting doesn't match its old function, for a customer who
+      started on Small ($10.00) in 2026-04
+      asked for Large ($40.00) on 2026-04-06
+    The old function billed [35.01, 40.00]
+    The new setting billed  [35.00, 40.00]
+    """
+}

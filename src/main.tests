@@ -1,0 +1,43 @@
+// These run main with the real Python functions, unless a test sets an answer.
+import system { FakeEnv, FakeLog, FakeStdout }
+import unix { FakeStderr }
+import ./history { History, Usd }
+import ./old_billing { OldBilling }
+
+with Env = FakeEnv.new(),
+  Log = FakeLog.new(),
+  Stderr = FakeStderr.new(),
+  Stdout, Console = FakeStdout.new()
+
+test "it says how many histories agreed" {
+  Env.arguments = ["--customers", "5"]
+  expect main() == 0
+  expect Stdout.out
+    == "Both settings match their old Python functions to the cent on 6,410 histories.\n"
+}
+
+test "a mismatch stops the command" {
+  OldBilling.birch.answer_next([0.01, 0.00])
+  expect main() == 1 and Stdout.out == ""
+  expect Stderr.bytes.contains("Birch's setting doesn't match")
+}
+
+type Broken {}
+
+Broken is OldBilling {
+  fn alder(self, _history: History) -> List<Usd> fails glue.LibraryError {
+    fail glue.LibraryError { message: "division by zero" }
+  }
+
+  forward birch
+}
+
+test "an exception in Python stops the command" with OldBilling = Broken {} {
+  expect main() == 1 and Stdout.out == ""
+  expect Stderr.bytes == "prorate: an old function failed: division by zero\n"
+}
+
+test "a bad option is refused" {
+  Env.arguments = each(["--customers", "0"], ["--seed", "x"], ["extra"])
+  expect main() == 2 and Stdout.out == ""
+}
