@@ -1,13 +1,19 @@
-// The command. It tests the single calculation against both old functions.
+// The command. It tests the single calculation against both old functions, and then uses it to
+// compare a common policy with each company's old rules.
 import cli
 import glue
 import io
 import ./agreement
+import ./company { Company }
+import ./comparison
+import ./policy
+import ./report
 
-// Tests one proration calculation against two companies' old Python functions.
+// Shows who would pay more if two merging companies prorated plan changes in the same way.
 data Options {
   customers: Count = 1000,  // how many customers to make up for each company
   seed: Int = 1,            // another seed makes up other customers
+  top: Size = 5,            // how many of the largest increases to list for each company
 }
 
 Options is cli.Cli
@@ -15,8 +21,23 @@ Options is cli.Cli
 type Count = Int where it >= 1
 
 fn run(options: Options) -> Text {
+  // The comparison takes the old bills from the compatibility settings, so it means nothing unless
+  // they agree with Python on these same customers.
+  claim before comparison.outcomes(_, seed, count, _) {
+    agreement.check_all(seed, count) returned _
+  }
+
   tested = agreement.check_all(options.seed, options.customers)
-  "Both settings match their old Python functions to the cent on {tested.with_commas()} histories.\n"
+  var sections: List<Text> = [
+    "Both settings match their old Python functions to the cent on {tested.with_commas()} histories.\n",
+    report.rules("Common policy", policy.common),
+  ]
+  for company in Company.all {
+    outcomes = comparison.outcomes(company, options.seed, options.customers, policy.common)
+    sections.push(report.side(company, outcomes, options.top))
+  }
+
+  sections.join("\n")
 }
 
 fn main() -> u8 {

@@ -9,11 +9,18 @@ with Env = FakeEnv.new(),
   Stderr = FakeStderr.new(),
   Stdout, Console = FakeStdout.new()
 
-test "it says how many histories agreed" {
+test "it says how many histories agreed, and then compares both sides" {
   Env.arguments = ["--customers", "5"]
   expect main() == 0
-  expect Stdout.out
-    == "Both settings match their old Python functions to the cent on 6,410 histories.\n"
+  expect Stdout.out.starts_with("""
+    Both settings match their old Python functions to the cent on 6,410 histories.
+
+    Common policy: real days, each bill rounded once,
+      upgrades from the next day, downgrades from the next month.
+
+    Alder's customers in 2026
+    """)
+  expect Stdout.out.contains("\n\nBirch's customers in 2026\n")
 }
 
 test "a mismatch stops the command" {
@@ -38,6 +45,6 @@ test "an exception in Python stops the command" with OldBilling = Broken {} {
 }
 
 test "a bad option is refused" {
-  Env.arguments = each(["--customers", "0"], ["--seed", "x"], ["extra"])
+  Env.arguments = each(["--customers", "0"], ["--seed", "x"], ["--top", "-1"], ["extra"])
   expect main() == 2 and Stdout.out == ""
 }

@@ -1,0 +1,64 @@
+// Lays out the comparison as text.
+import unicode
+import ./company { Company }
+import ./comparison { Outcome, Tally }
+import ./customers { Habit }
+import ./history { Usd }
+import ./policy { Policy }
+
+// Returns one company's section. It lists up to `top` of the customers who pay more.
+pub fn side(company: Company, outcomes: [Outcome], top: Size) -> Text {
+  all = Tally.of(outcomes)
+  var text =
+    "{company.title}'s customers in {customers.year}\n{rules("Old rules", company.settings)}\n"
+  text.add(
+    "Paying more: {all.more.with_commas()} of {outcomes.size.with_commas()}, by {dollars(all.extra)} in all.\n"
+  )
+  text.add("Paying less: {all.less.with_commas()}, by {dollars(all.saved)} in all.\n\n")
+  text.add(by_habit(outcomes))
+
+  increases = comparison.largest_increases(outcomes, top)
+  if not increases.is_empty() { text.add("\n{by_customer(increases)}") }
+  text
+}
+
+pub fn rules(title: Str, settings: Policy) -> Text {
+  """
+    {title}: {settings.days.description}, {settings.rounding.description},
+      upgrades {settings.upgrades.description}, downgrades {settings.downgrades.description}.
+
+    """
+}
+
+fn by_habit(outcomes: [Outcome]) -> Text {
+  var rows: List<List<Text>> = [["A customer who", "More", "Same", "Less", "Old", "New", "Change"]]
+  for habit in Habit.all {
+    group = outcomes.filter(outcome => outcome.habit == habit)
+    if not group.is_empty() { rows.push(tally_row(habit.description, Tally.of(group))) }
+  }
+
+  rows.push(tally_row("Everyone", Tally.of(outcomes)))
+  unicode.format_table(rows, [:left, :right, :right, :right, :right, :right, :right])
+}
+
+fn tally_row(title: Str, tally: Tally) -> List<Text> {
+  counts = [tally.more, tally.same, tally.less].map(count => count.with_commas())
+  [title] + counts + amounts(tally.before, tally.after)
+}
+
+fn by_customer(outcomes: [Outcome]) -> Text {
+  var rows: List<List<Text>> = [["Largest increases", "Habit", "Old", "New", "Change"]]
+  for outcome in outcomes {
+    rows.push(["{outcome.id}", outcome.habit.description] + amounts(outcome.before, outcome.after))
+  }
+
+  unicode.format_table(rows, [:left, :left, :right, :right, :right])
+}
+
+// Returns the cells for the columns Old, New and Change.
+fn amounts(before: Usd, after: Usd) -> List<Text> {
+  sign = if after > before { "+" } else if after < before { "-" } else { "" }
+  [dollars(before), dollars(after), "{sign}{dollars((after - before).abs())}"]
+}
+
+fn dollars(amount: Usd) -> Text { "${amount.text().with_commas()}" }

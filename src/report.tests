@@ -1,0 +1,42 @@
+import ./customers { Id }
+
+expect amounts(1234.50, 1234.51) == ["$1,234.50", "$1,234.51", "+$0.01"]
+expect amounts(10, 2.50) == ["$10.00", "$2.50", "-$7.50"]
+expect amounts(0, 0) == ["$0.00", "$0.00", "$0.00"]
+
+fn paying(number: customers.Number, habit: Habit, before: Usd, after: Usd) -> Outcome {
+  Outcome { id: Id { company: :birch, number }, habit, before, after }
+}
+
+test "a company's section shows who pays more, by habit and by name" {
+  outcomes = [
+    paying(1, :growing, 10, 10.25),
+    paying(2, :steady, 20, 20),
+    paying(3, :growing, 30, 27),
+    paying(4, :shrinking, 40, 42),
+  ]
+
+  expect side(:birch, outcomes, 5) == """
+    Birch's customers in 2026
+    Old rules: real days, daily rates rounded down,
+      upgrades at once, downgrades from the next month.
+
+    Paying more: 2 of 4, by $2.25 in all.
+    Paying less: 1, by $3.00 in all.
+
+    A customer who      More  Same  Less      Old     New  Change
+    never changes plan     0     1     0   $20.00  $20.00   $0.00
+    upgrades               1     0     1   $40.00  $37.25  -$2.75
+    downgrades             1     0     0   $40.00  $42.00  +$2.00
+    Everyone               2     1     1  $100.00  $99.25  -$0.75
+
+    Largest increases  Habit          Old     New  Change
+    birch-4            downgrades  $40.00  $42.00  +$2.00
+    birch-1            upgrades    $10.00  $10.25  +$0.25
+
+    """
+}
+
+test "there's no list of increases if nobody pays more" {
+  expect not side(:birch, [paying(1, :steady, 20, 20)], 5).contains("Largest increases")
+}
