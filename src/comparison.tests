@@ -44,3 +44,8 @@ test "the largest increases come first, and nobody else is listed" {
   expect largest_increases(sample_group(), 1).map(outcome => outcome.id.number) == [4]
   expect largest_increases(sample_group(), 0).is_empty()
 }
+
+test "on each side, some pay more, some the same and some less" {
+  tally = Tally.of(outcomes(each(Company.all), 1, 200, common))
+  expect tally.more > 0 and tally.same > 0 and tally.less > 0
+}

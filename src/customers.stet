@@ -9,15 +9,30 @@ pub const year = 2026
 const periods: List<time.YearMonth> =
   List.filled_by(12, index => time.YearMonth { year, month: index + 1 })
 
-// These go from the cheapest to the dearest.
-const plans: List<Plan> = [
-  Plan { name: "Lite", price: 4.99 },
-  Plan { name: "Basic", price: 7.99 },
-  Plan { name: "Plus", price: 11.99 },
-  Plan { name: "Family", price: 17.99 },
-  Plan { name: "Pro", price: 29.00 },
+// These go from the cheapest to the dearest. Birch's are close enough together that its old
+// rounding can be worth more than a day of an upgrade.
+const alder_plans: List<Plan> = [
+  Plan { name: "Starter", price: 9.00 },
+  Plan { name: "Basic", price: 14.00 },
+  Plan { name: "Plus", price: 19.00 },
+  Plan { name: "Team", price: 29.00 },
+  Plan { name: "Pro", price: 49.00 },
   Plan { name: "Business", price: 79.00 },
 ]
+
+const birch_plans: List<Plan> = [
+  Plan { name: "Mini", price: 2.49 },
+  Plan { name: "Solo", price: 3.49 },
+  Plan { name: "Duo", price: 4.49 },
+  Plan { name: "Family", price: 5.49 },
+  Plan { name: "Studio", price: 7.99 },
+  Plan { name: "Max", price: 11.99 },
+]
+
+table plans_of(company: Company) -> [Plan] {
+  :alder => alder_plans
+  :birch => birch_plans
+}
 
 // `share` is the percentage of customers who have the habit.
 pub table Habit | description: Str             | share: F64 {
@@ -43,6 +58,7 @@ pub fn made_up(seed: Int, id: Id) -> Customer {
   var rng = random.stream(i128(seed) * Company.all.size + Int(id.company), id.number)
   chosen = rng.weighted(Habit.all.map(habit => habit.share)) else panic("the shares are positive")
   habit = Habit.all[chosen]
+  plans = plans_of(id.company)
 
   // Starting between the ends leaves room for a first change in either direction.
   var level = rng.between(1, plans.size - 2)
@@ -53,7 +69,7 @@ pub fn made_up(seed: Int, id: Id) -> Customer {
   var months = List<Month>()
   for period in periods {
     requests = if busy_months.has(period) {
-      act(habit, days_in(period), edit level, edit rng)
+      act(habit, plans, days_in(period), edit level, edit rng)
     } else {
       []
     }
@@ -66,7 +82,7 @@ pub fn made_up(seed: Int, id: Id) -> Customer {
 
 // Returns one month's requests. `level` is the position in `plans` of the plan that the customer
 // wants. One who has run out of dearer or cheaper plans asks for the plan that they have.
-fn act(habit: Habit, days: Int, edit level: Int, edit rng: Rng) -> List<Request> {
+fn act(habit: Habit, plans: [Plan], days: Int, edit level: Int, edit rng: Rng) -> List<Request> {
   dearer = min(level + rng.between(1, 2), plans.size - 1)
   cheaper = max(level - rng.between(1, 2), 0)
   day = rng.between(1, days)

@@ -1,4 +1,4 @@
-expect plans.map(plan => plan.price).is_sorted()
+expect Company.all.all(company => plans_of(company).map(plan => plan.price).is_sorted())
 expect Habit.all.sum(habit => habit.share) == 100
 expect "{Id { company: :birch, number: 7 }}" == "birch-7"
 
