@@ -49,8 +49,14 @@ pub type Number = Int where it >= 1
 pub data Id { company: Company, number: Number }
 pub data Customer { id: Id, habit: Habit, history: History }
 
-pub Id is Shown {
+pub Id is Shown, FromText {
   fn text(self) -> Text { "{@company.name}-{@number}" }
+
+  fn read(text: Str) -> Id? {
+    (name, digits) = text.cut('-')
+    number = try (try digits).parse_digits(10)
+    Id { company: try Company.from_name(name), number: try Number.of(number) }
+  }
 }
 
 // A customer depends only on the seed and the id, so it's the same however many others there are.

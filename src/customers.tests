@@ -1,6 +1,9 @@
 expect Company.all.all(company => plans_of(company).map(plan => plan.price).is_sorted())
 expect Habit.all.sum(habit => habit.share) == 100
 expect "{Id { company: :birch, number: 7 }}" == "birch-7"
+expect ["", "alder", "alder-", "alder-0", "alder--1", "cedar-1"].all(text => Id.read(text) is none)
+
+test "an id reads back" (id: Id) { expect Id.read("{id}") == id }
 
 test "any customer has a whole year, and only a steady one never asks for another plan" (
   seed: Int,

@@ -6,17 +6,21 @@ import io
 import ./agreement
 import ./company { Company }
 import ./comparison
+import ./customers { Id }
 import ./policy
 import ./report
 
 // Shows who would pay more if two merging companies prorated plan changes in the same way.
 data Options {
   customers: Count = 1000,  // how many customers to make up for each company
-  seed: Int = 1,            // another seed makes up other customers
-  top: Size = 5,            // how many of the largest increases to list for each company
+  seed: Int = 1,  // another seed makes up other customers
+  top: Size = 5,  // how many of the largest increases to list for each company
+  show: Id?,  // print one customer's bills, such as alder-12, in place of the comparison
 }
+  where if show is some(id) { id.number <= customers } else { true },
+    "--show names a customer beyond --customers"
 
-Options is cli.Cli
+Options is cli.Cli { show as "--show ID" }
 
 type Count = Int where it >= 1
 
@@ -27,14 +31,20 @@ fn run(options: Options) -> Text {
     agreement.check_all(seed, count) returned _
   }
 
+  claim before report.statement(_, _) { agreement.check_all returned _ }
+
   tested = agreement.check_all(options.seed, options.customers)
   var sections: List<Text> = [
     "Both settings match their old Python functions to the cent on {tested.with_commas()} histories.\n",
     report.rules("Common policy", policy.common),
   ]
-  for company in Company.all {
-    outcomes = comparison.outcomes(company, options.seed, options.customers, policy.common)
-    sections.push(report.side(company, outcomes, options.top))
+  if options.show is some(id) {
+    sections.push(report.statement(customers.made_up(options.seed, id), policy.common))
+  } else {
+    for company in Company.all {
+      outcomes = comparison.outcomes(company, options.seed, options.customers, policy.common)
+      sections.push(report.side(company, outcomes, options.top))
+    }
   }
 
   sections.join("\n")

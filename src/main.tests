@@ -23,6 +23,18 @@ test "it says how many histories agreed, and then compares both sides" {
   expect Stdout.out.contains("\n\nBirch's customers in 2026\n")
 }
 
+test "--show prints one customer in place of the comparison" {
+  Env.arguments = ["--customers", "5", "--show", "birch-5"]
+  expect main() == 0
+  expect Stdout.out.contains("\nbirch-5 ") and Stdout.out.contains("\n2026-12 ")
+  expect not Stdout.out.contains("Paying more")
+}
+
+test "--show refuses a customer who doesn't exist" {
+  Env.arguments = ["--customers", "5", "--show", each("birch-6", "cedar-1")]
+  expect main() == 2 and Stdout.out == ""
+}
+
 test "a mismatch stops the command" {
   OldBilling.birch.answer_next([0.01, 0.00])
   expect main() == 1 and Stdout.out == ""

@@ -1,9 +1,10 @@
 // Lays out the comparison as text.
 import unicode
+import ./billing { Invoice }
 import ./company { Company }
 import ./comparison { Outcome, Tally }
-import ./customers { Habit }
-import ./history { Usd }
+import ./customers { Customer, Habit }
+import ./history { Month, Usd }
 import ./policy { Policy }
 
 // Returns one company's section. It lists up to `top` of the customers who pay more.
@@ -53,6 +54,49 @@ fn by_customer(outcomes: [Outcome]) -> Text {
   }
 
   unicode.format_table(rows, [:left, :left, :right, :right, :right])
+}
+
+// Returns one customer's bills, and then the working for each month that has a request.
+pub fn statement(customer: Customer, proposed: Policy) -> Text {
+  settings = customer.id.company.settings
+  old_invoices = billing.invoices(customer.history, settings)
+  new_invoices = billing.invoices(customer.history, proposed)
+
+  var rows: List<List<Text>> = [["Month", "Old", "New", "Change"]], details = ""
+  for index, month in customer.history.months {
+    before = old_invoices[index]
+    after = new_invoices[index]
+    rows.push(["{month.period}"] + amounts(before.total, after.total))
+    if not month.requests.is_empty() { details.add("\n{working(month, before, after)}") }
+  }
+
+  outcome = Outcome.of(customer, proposed)
+  rows.push(["Total"] + amounts(outcome.before, outcome.after))
+  heading =
+    "{customer.id} {customer.habit.description}, and starts on {customer.history.first_plan}."
+  totals = unicode.format_table(rows, [:left, :right, :right, :right])
+  "{heading}\n{rules("Old rules", settings)}\n{totals}{details}"
+}
+
+fn working(month: Month, before: Invoice, after: Invoice) -> Text {
+  var text = ""
+  for request in month.requests {
+    text.add("{month.date_of(request)} asks for {request.plan}\n")
+  }
+
+  text + "  old: {spans(before)}\n  new: {spans(after)}\n"
+}
+
+// Says which plan is in force on which days, as in "Solo 1-12, Duo 13-31".
+fn spans(invoice: Invoice) -> Text {
+  var parts = List<Text>(), last = 0
+  for run in invoice.plans.chunks_by(plan => plan.name) {
+    first = last + 1
+    last += run.size
+    parts.push(if first == last { "{run[0].name} {first}" } else { "{run[0].name} {first}-{last}" })
+  }
+
+  parts.join(", ")
 }
 
 // Returns the cells for the columns Old, New and Change.

@@ -1,4 +1,5 @@
 import ./customers { Id }
+import ./samples { april, large, medium, small, two_months }
 
 expect amounts(1234.50, 1234.51) == ["$1,234.50", "$1,234.51", "+$0.01"]
 expect amounts(10, 2.50) == ["$10.00", "$2.50", "-$7.50"]
@@ -39,4 +40,25 @@ test "a company's section shows who pays more, by habit and by name" {
 
 test "there's no list of increases if nobody pays more" {
   expect not side(:birch, [paying(1, :steady, 20, 20)], 5).contains("Largest increases")
+}
+
+test "a statement shows each month, and which plan each day was on" {
+  history = two_months(medium, april, [(1, large), (16, small)])
+  customer = Customer { id: Id { company: :alder, number: 3 }, habit: :borrowing, history }
+  expect statement(customer, policy.common) == """
+    alder-3 upgrades for a few days, and starts on Medium ($20.00).
+    Old rules: thirty-day months, each credit and charge rounded,
+      upgrades at once, downgrades at once.
+
+    Month       Old     New   Change
+    2026-04  $25.00  $39.33  +$14.33
+    2026-05  $10.00  $10.00    $0.00
+    Total    $35.00  $49.33  +$14.33
+
+    2026-04-01 asks for Large ($40.00)
+    2026-04-16 asks for Small ($10.00)
+      old: Large 1-15, Small 16-30
+      new: Medium 1, Large 2-30
+
+    """
 }
