@@ -7,7 +7,7 @@ import ./agreement
 import ./company { Company }
 import ./comparison
 import ./customers { Id }
-import ./policy
+import ./policy { DayCount, Policy, Rounding, Timing }
 import ./report
 
 // Shows who would pay more if two merging companies prorated plan changes in the same way.
@@ -16,13 +16,27 @@ data Options {
   seed: Int = 1,  // another seed makes up other customers
   top: Size = 5,  // how many of the largest increases to list for each company
   show: Id?,  // print one customer's bills, such as alder-12, in place of the comparison
+  days: DayCount = policy.common.days,  // how to count a month's days
+  upgrades: Timing = policy.common.upgrades,  // when an upgrade takes effect
+  downgrades: Timing = policy.common.downgrades,  // when a downgrade takes effect
+  rounding: Rounding = policy.common.rounding,  // what to round to a whole cent
 }
   where if show is some(id) { id.number <= customers } else { true },
     "--show names a customer beyond --customers"
 
-Options is cli.Cli { show as "--show ID" }
+Options is cli.Cli {
+  show as "--show ID",
+  days as "--days",
+  upgrades as "--upgrades",
+  downgrades as "--downgrades",
+  rounding as "--rounding"
+}
 
 type Count = Int where it >= 1
+
+fn Options.proposed(self) -> Policy {
+  Policy { days: @days, upgrades: @upgrades, downgrades: @downgrades, rounding: @rounding }
+}
 
 fn run(options: Options) -> Text {
   // The comparison takes the old bills from the compatibility settings, so it means nothing unless
@@ -34,15 +48,18 @@ fn run(options: Options) -> Text {
   claim before report.statement(_, _) { agreement.check_all returned _ }
 
   tested = agreement.check_all(options.seed, options.customers)
+  proposed = options.proposed()
+  title = if proposed == policy.common { "Common policy" } else { "Trial policy" }
   var sections: List<Text> = [
     "Both settings match their old Python functions to the cent on {tested.with_commas()} histories.\n",
-    report.rules("Common policy", policy.common),
+    report.rules(title, proposed),
   ]
+
   if options.show is some(id) {
-    sections.push(report.statement(customers.made_up(options.seed, id), policy.common))
+    sections.push(report.statement(customers.made_up(options.seed, id), proposed))
   } else {
     for company in Company.all {
-      outcomes = comparison.outcomes(company, options.seed, options.customers, policy.common)
+      outcomes = comparison.outcomes(company, options.seed, options.customers, proposed)
       sections.push(report.side(company, outcomes, options.top))
     }
   }

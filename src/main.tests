@@ -23,6 +23,21 @@ test "it says how many histories agreed, and then compares both sides" {
   expect Stdout.out.contains("\n\nBirch's customers in 2026\n")
 }
 
+test "a trial of one company's own rules changes nothing for its customers" {
+  (company, settings) = each(
+    ("Alder", "--days thirty --upgrades at-once --downgrades at-once --rounding each-line"),
+    ("Birch", "--upgrades at-once --rounding daily-rate"),
+  )
+  for word in "--customers 50 {settings}".words() { Env.arguments.push(word) }
+  expect main() == 0 and Stdout.out.contains("\nTrial policy: ")
+
+  // The totals are the paragraph after the company's heading.
+  (_, some(section)) =
+    Stdout.out.utf8_lossy().cut_text("{company}'s customers") else panic("no section")
+  expect section.split_text("\n\n").get(1)
+    == "Paying more: 0 of 50, by $0.00 in all.\nPaying less: 0, by $0.00 in all."
+}
+
 test "--show prints one customer in place of the comparison" {
   Env.arguments = ["--customers", "5", "--show", "birch-5"]
   expect main() == 0
@@ -57,6 +72,7 @@ test "an exception in Python stops the command" with OldBilling = Broken {} {
 }
 
 test "a bad option is refused" {
-  Env.arguments = each(["--customers", "0"], ["--seed", "x"], ["--top", "-1"], ["extra"])
+  Env.arguments =
+    each(["--customers", "0"], ["--seed", "x"], ["--top", "-1"], ["--days", "31"], ["extra"])
   expect main() == 2 and Stdout.out == ""
 }
