@@ -14,6 +14,11 @@ pub spec fn charges_each_day_once(invoice: Invoice, month: Month) -> Bool {
   invoice.plans.size == days and -days < 2 * error <= days
 }
 
+pub spec fn wanted_after(first_plan: Plan, months: [Month]) -> Plan {
+  latest = months.last() else return first_plan
+  latest.requests.last()?.plan else wanted_after(first_plan, months[..months.size - 1])
+}
+
 // Returns the amount of each month's bill.
 pub fn bills(history: History, settings: Policy) -> List<Usd> {
   invoices(history, settings).map(invoice => invoice.total)
@@ -25,8 +30,19 @@ pub fn invoices(history: History, settings: Policy) -> List<Invoice> {
     every index, invoice in result { charges_each_day_once(invoice, history.months[index]) }
   }
 
+  // Each month is billed by itself, starting from the last plan that was asked for before it.
+  claim every index, invoice in result {
+    invoice == invoice_for(
+      wanted_after(history.first_plan, history.months[..index]),
+      history.months[index],
+      settings,
+    )
+  }
+
   var done = List<Invoice>(), opening = history.first_plan
-  for month in history.months {
+  for billed, month in history.months {
+    invariant opening == wanted_after(history.first_plan, history.months[..billed])
+
     done.push(invoice_for(opening, month, settings))
     opening = schedule.closing_plan(opening, month)
   }
