@@ -37,8 +37,6 @@ pub proof fn undoing_costs_nothing(
   claim invoice_for(opening, detour, common) == invoice_for(opening, plain, common)
   claim closing_plan(opening, detour) == closing_plan(opening, plain)
 
-  prove detour.requests[at] == change and detour.requests[at + 1] == undo
-  prove if at > 0 { detour.requests[at - 1] == plain.requests[at - 1] }
   prove every day in 1..32 {
     common_plan_on(day, opening, detour.requests) == common_plan_on(day, opening, plain.requests)
   } by {
