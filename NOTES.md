@@ -29,3 +29,7 @@ SPEC.md leaves these to us. Each has an answer for now, which the owner should c
   price is treated as an upgrade.
 - Only one change waits at a time, so a new request replaces it.
 - Half a cent rounds up.
+- A customer's history depends only on the seed and their id, and not on `--customers`.
+- "Pays more" compares the totals for the whole year. Equal increases are listed by customer number.
+- An Alder customer who undoes a downgrade days later pays more than before, because Alder credited
+  those days. Under the common policy they pay just what they would have with no change.
