@@ -5,30 +5,93 @@ import ./customers { Id }
 import ./edge_cases
 import ./history { History, Usd }
 import ./old_billing { OldBilling }
+import ./policy { Policy }
 
 // This has all that's needed to reproduce the difference.
 pub data Mismatch { company: Company, history: History, old_bills: List<Usd>, new_bills: List<Usd> }
 
+// Both old functions have been run on this history, and each billed what its setting does.
+pub spec fn has_agreed_on(history: History) -> Bool {
+  any OldBilling.alder(asked) returned old_bills {
+    asked == history and are_billed(history, policy.alder, old_bills)
+  }
+    and any OldBilling.birch(asked) returned old_bills {
+      asked == history and are_billed(history, policy.birch, old_bills)
+    }
+}
+
+spec fn are_billed(history: History, settings: Policy, amounts: [Usd]) -> Bool {
+  if billing.bills(history, settings) returns new_bills { new_bills == amounts }
+}
+
+spec fn has_agreed_for(seed: Int, id: Id) -> Bool {
+  if customers.made_up(seed, id) returns customer { has_agreed_on(customer.history) }
+}
+
+// Each old function has been run this many times.
+spec fn was_asked(times: Int) -> Bool {
+  OldBilling.alder.calls.size == times and OldBilling.birch.calls.size == times
+}
+
 // Tries both settings on the edge cases and on both companies' customers, and fails at the first
 // difference. Returns the number of histories that each setting was tried on.
-pub fn check_all(seed: Int, customer_count: Int) -> Int {
+pub fn check_all(seed: Int, customer_count: Size) -> Int {
+  claim if succeeds {
+    every history in edge_cases.histories() { has_agreed_on(history) }
+  }
+
+  claim if succeeds {
+    every id: Id {
+      if id.number <= customer_count { has_agreed_for(seed, id) }
+    }
+  }
+
+  // The number that's reported is the number that Python was asked about.
+  claim if succeeds { was_asked(result) }
+
   var tested = 0
   for edge_case in edge_cases.histories() {
+    invariant was_asked(tested)
+
     check(edge_case)
     tested += 1
   }
 
-  for company in Company.all {
-    for number in 1..=customer_count {
-      check(customers.made_up(seed, Id { company, number }).history)
-      tested += 1
+  for done, company in Company.all {
+    invariant was_asked(tested)
+    invariant every id: Id {
+      if Int(id.company) < done and id.number <= customer_count { has_agreed_for(seed, id) }
     }
+
+    check_customers(company, seed, customer_count)
+    tested += customer_count
   }
 
   tested
 }
 
+fn check_customers(company: Company, seed: Int, customer_count: Size) {
+  claim if succeeds {
+    every id: Id {
+      if id.company == company and id.number <= customer_count { has_agreed_for(seed, id) }
+    }
+  }
+
+  claim if succeeds { was_asked(customer_count) }
+
+  for index in 0..customer_count {
+    invariant was_asked(index)
+    invariant every id: Id {
+      if id.company == company and id.number <= index { has_agreed_for(seed, id) }
+    }
+
+    check(customers.made_up(seed, Id { company, number: index + 1 }).history)
+  }
+}
+
 fn check(history: History) {
+  claim if succeeds { has_agreed_on(history) and was_asked(1) }
+
   expect_same(:alder, history, OldBilling.alder(history))
   expect_same(:birch, history, OldBilling.birch(history))
 }

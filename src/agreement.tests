@@ -5,6 +5,19 @@ test "both settings agree with Python on the edge cases and the made-up customer
   expect check_all(1, 50) == 100 * 64 + 2 * 50
 }
 
+test "Python is asked about the edge cases, and then about each customer that the seed makes" {
+  var expected = edge_cases.histories()
+  for company in Company.all {
+    for number in 1..=3 {
+      expected.push(customers.made_up(7, Id { company, number }).history)
+    }
+  }
+
+  expect check_all(7, 3) == expected.size
+  expect OldBilling.alder.calls.map(call => call.args.history) == expected
+  expect OldBilling.birch.calls.map(call => call.args.history) == expected
+}
+
 test "one cent of difference, or a missing month, is a mismatch" {
   history = two_months(small, april, [(16, large)])
   wrong: List<Usd> = each([25.01, 40.00], [25.00, 39.99], [25.00])

@@ -10,6 +10,10 @@ import ./customers { Id }
 import ./policy { DayCount, Policy, Rounding, Timing }
 import ./report
 
+// Nobody is compared or shown until both settings have matched Python on their own history.
+claim before comparison.Outcome.of(customer, _) { agreement.has_agreed_on(customer.history) }
+claim before report.statement(customer, _) { agreement.has_agreed_on(customer.history) }
+
 // Shows who would pay more if two merging companies prorated plan changes in the same way.
 data Options {
   customers: Count = 1000,  // how many customers to make up for each company
@@ -32,7 +36,7 @@ Options is cli.Cli {
   rounding as "--rounding"
 }
 
-type Count = Int where it >= 1
+type Count = Size where it >= 1
 
 fn Options.proposed(self) -> Policy {
   Policy { days: @days, upgrades: @upgrades, downgrades: @downgrades, rounding: @rounding }

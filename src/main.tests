@@ -56,6 +56,27 @@ test "a mismatch stops the command" {
   expect Stderr.bytes.contains("Birch's setting doesn't match")
 }
 
+// Birch's old function, but a cent out in the last month of one history.
+type WrongAbout { history: History }
+
+WrongAbout is OldBilling {
+  fn birch(self, history: History) -> List<Usd> fails glue.LibraryError {
+    var bills = OldBilling.birch(history)
+    if history == @history { bills[bills.size - 1] += 0.01 }
+    bills
+  }
+
+  forward alder
+}
+
+test "a cent of difference on either company's last customer stops the command" {
+  (company, extra): (Company, Str) = each((:alder, ""), (:birch, "--show alder-1"))
+  history = customers.made_up(7, Id { company, number: 4 }).history
+  for word in "--customers 4 --seed 7 {extra}".words() { Env.arguments.push(word) }
+  with OldBilling = WrongAbout { history } { expect main() == 1 and Stdout.out == "" }
+  expect Stderr.bytes.contains("Birch's setting doesn't match")
+}
+
 type Broken {}
 
 Broken is OldBilling {
@@ -72,7 +93,13 @@ test "an exception in Python stops the command" with OldBilling = Broken {} {
 }
 
 test "a bad option is refused" {
-  Env.arguments =
-    each(["--customers", "0"], ["--seed", "x"], ["--top", "-1"], ["--days", "31"], ["extra"])
+  Env.arguments = each(
+    ["--customers", "0"],
+    ["--customers", "{Int.max_value()}"],
+    ["--seed", "x"],
+    ["--top", "-1"],
+    ["--days", "31"],
+    ["extra"],
+  )
   expect main() == 2 and Stdout.out == ""
 }

@@ -58,6 +58,8 @@ fn by_customer(outcomes: [Outcome]) -> Text {
 
 // Returns one customer's bills, and then the working for each month that has a request.
 pub fn statement(customer: Customer, proposed: Policy) -> Text {
+  claim before Outcome.of(billed, _) { billed == customer }
+
   settings = customer.id.company.settings
   old_invoices = billing.invoices(customer.history, settings)
   new_invoices = billing.invoices(customer.history, proposed)
