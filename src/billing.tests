@@ -1,6 +1,9 @@
+import ./model
 import ./old_billing { OldBilling }
 import ./policy { Timing, alder, birch, common }
-import ./samples { Sketch, april, february, january, large, medium, small, two_months }
+import ./samples {
+  Sketch, april, every_policy, february, january, large, medium, small, two_months,
+}
 
 test "Alder's setting matches its Python function" (sketch: Sketch) {
   history = sketch.history()
@@ -54,6 +57,14 @@ fn common_model(history: History) -> List<Usd> {
 test "the common policy matches a day-by-day model" (sketch: Sketch) {
   history = sketch.history()
   expect bills(history, common) == common_model(history)
+}
+
+test "any settings put each day on the plan that the model does" (sketch: Sketch) {
+  history = sketch.history()
+  for settings in every_policy() {
+    expect invoices(history, settings).map(invoice => invoice.plans)
+      == model.months(history, settings).map(month => month.plans)
+  }
 }
 
 test "no mix of settings gives a negative bill, or changes a quiet month's" (

@@ -1,6 +1,7 @@
 // Plans and histories that several modules' tests use.
 import time
 import ./history { History, Month, Plan, Price, Request, days_in }
+import ./policy { DayCount, Policy, Rounding, Timing }
 
 pub const small = Plan { name: "Small", price: 10.00 }
 pub const medium = Plan { name: "Medium", price: 20.00 }
@@ -11,6 +12,20 @@ pub const february = time.YearMonth { year: 2026, month: 2 }
 pub const april = time.YearMonth { year: 2026, month: 4 }
 pub const december = time.YearMonth { year: 2026, month: 12 }
 pub const leap_february = time.YearMonth { year: 2028, month: 2 }
+
+// Returns all that the options can choose.
+pub fn every_policy() -> List<Policy> {
+  var all = List<Policy>()
+  for days in DayCount.all {
+    for upgrades in Timing.all {
+      for downgrades in Timing.all {
+        for rounding in Rounding.all { all.push(Policy { days, upgrades, downgrades, rounding }) }
+      }
+    }
+  }
+
+  all
+}
 
 pub fn month_with(period: time.YearMonth, requests: [(Int, Plan)]) -> Month {
   Month { period, requests: requests.map(((day, plan)) => Request { day, plan }) }

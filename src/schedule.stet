@@ -5,6 +5,10 @@ import ./policy { Policy, Timing }
 // Returns a plan for each day, starting with the 1st. `opening` is the plan as the month begins.
 pub fn daily_plans(opening: Plan, month: Month, settings: Policy) -> List<Plan> {
   claim result.size == days_in(month.period)
+  claim every index, plan in result {
+    plan == plan_on(index + 1, opening, month.requests, settings)
+  }
+
   claim if settings == policy.common {
     every index, plan in result { plan == common_plan_on(index + 1, opening, month.requests) }
   }
@@ -16,6 +20,10 @@ pub fn daily_plans(opening: Plan, month: Month, settings: Policy) -> List<Plan> 
 
   var plans = List.filled(days_in(month.period), opening)
   for done, request in month.requests {
+    invariant every index, plan in plans {
+      plan == plan_on(index + 1, opening, month.requests[..done], settings)
+    }
+
     invariant if settings == policy.common {
       every index, plan in plans {
         plan == common_plan_on(index + 1, opening, month.requests[..done])
@@ -26,6 +34,16 @@ pub fn daily_plans(opening: Plan, month: Month, settings: Policy) -> List<Plan> 
   }
 
   plans
+}
+
+// The rule for any settings. The latest request leaves the days before it alone. The plan that it
+// finds in force stays until the one that it asks for starts.
+pub spec fn plan_on(day: Int, opening: Plan, requests: [Request], settings: Policy) -> Plan {
+  latest = requests.last() else return opening
+  held = plan_on(min(day, latest.day), opening, requests[..requests.size - 1], settings)
+  timing = if latest.plan.price >= held.price { settings.upgrades } else { settings.downgrades }
+  is_in_force = timing == :at_once and day >= latest.day or timing == :next_day and day > latest.day
+  if is_in_force { latest.plan } else { held }
 }
 
 // The common policy's rule. The latest request leaves its own day and the earlier ones alone. The

@@ -19,6 +19,10 @@ test "an upgrade starts when the policy says" {
   expect runs(common, [(30, large)]) == "30 Medium"
 }
 
+test "an upgrade can wait for the next month" {
+  expect runs(Policy { ..common, upgrades: :next_month }, [(1, large)]) == "30 Medium"
+}
+
 test "a downgrade starts when the policy says" {
   expect runs(alder, [(1, small)]) == "30 Small"
   expect runs(each(birch, common), [(1, small)]) == "30 Medium"
