@@ -1,4 +1,5 @@
 // The single calculation that replaces both old functions.
+import ./amount_rules { cents_due, credits_and_charges, over_days }
 import ./history { History, Month, Plan, Usd, days_in }
 import ./policy { DayCount, Policy, Rounding }
 import ./schedule
@@ -59,6 +60,14 @@ pub fn invoice_for(opening: Plan, month: Month, settings: Policy) -> Invoice {
       and result.plans.any(plan => result.total >= plan.price)
   }
 
+  claim result.plans == schedule.daily_plans(opening, month, settings)
+  claim result.total.units == cents_due(opening, result.plans, settings)
+
+  // Whatever the settings, no credit turns a bill into a payment to the customer, and a month with
+  // no request costs its plan's price.
+  claim result.total >= 0
+  claim if month.requests.is_empty() { result.total == opening.price }
+
   plans = schedule.daily_plans(opening, month, settings)
   Invoice { total: prorated(opening, plans, settings), plans }
 }
@@ -68,6 +77,10 @@ pub fn invoice_for(opening: Plan, month: Month, settings: Policy) -> Invoice {
 fn prorated(opening: Plan, plans: [Plan], settings: Policy) -> Usd {
   require plans.size >= 1
 
+  claim result.units == cents_due(opening, plans, settings)
+  claim result >= 0
+  claim if every plan in plans { plan == opening } { result == opening.price }
+
   days = billed_days(settings.days, plans.size)
 
   // The sum is `days` times too large, which keeps fractions of a cent exact until the end.
@@ -76,6 +89,22 @@ fn prorated(opening: Plan, plans: [Plan], settings: Policy) -> Usd {
     invariant if settings.days == :real and settings.rounding == :once {
       scaled == plans[..index].sum(each => each.price.units) + held * (days - index)
     }
+
+    invariant held == (plans[..index].last() else opening).price.units
+    invariant if settings.rounding == :once {
+      scaled == over_days(opening, plans[..index], days, 1)
+    }
+
+    invariant if settings.rounding == :daily_rate {
+      scaled == days * (opening.price.units % days + over_days(opening, plans[..index], days, days))
+    }
+
+    invariant if settings.rounding == :each_line {
+      scaled == days * (opening.price.units + credits_and_charges(opening, plans[..index], days))
+    }
+
+    invariant scaled >= scaled_worth(held, days_left(index + 1, days), days, settings.rounding)
+    invariant if every each in plans { each == opening } { scaled == opening.price.units * days }
 
     left = days_left(index + 1, days)
     scaled -= scaled_worth(held, left, days, settings.rounding)

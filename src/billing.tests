@@ -2,7 +2,7 @@ import ./model
 import ./old_billing { OldBilling }
 import ./policy { Timing, alder, birch, common }
 import ./samples {
-  Sketch, april, every_policy, february, january, large, medium, small, two_months,
+  Sketch, april, every_policy, february, january, large, leap_february, medium, small, two_months,
 }
 
 test "Alder's setting matches its Python function" (sketch: Sketch) {
@@ -65,6 +65,42 @@ test "any settings put each day on the plan that the model does" (sketch: Sketch
     expect invoices(history, settings).map(invoice => invoice.plans)
       == model.months(history, settings).map(month => month.plans)
   }
+}
+
+test "any settings bill what the model does" (sketch: Sketch) {
+  history = sketch.history()
+  for settings in every_policy() {
+    expect bills(history, settings) == model.bills(history, settings)
+  }
+}
+
+// Generated histories seldom have a change in the last days of a month.
+test "any settings bill what the model does, for changes at the ends of a month" {
+  period = each(january, february, leap_february, april)
+  days = [1, 28, 29, 30, 31].filter(day => day <= period.last_day().day)
+  for first in days {
+    for second in days.filter(day => day >= first) {
+      for (one, other) in [(large, small), (small, large)] {
+        history = two_months(medium, period, [(first, one), (second, other)])
+        for settings in every_policy() {
+          expect bills(history, settings) == model.bills(history, settings)
+        }
+      }
+    }
+  }
+}
+
+test "each way to count days and to round gives the amount that was worked out by hand" {
+  (days, rounding, amount): (DayCount, Rounding, Usd) = each(
+    (:thirty, :once, 13.33),        // (10.00 * 20 + 20.00 * 10) / 30
+    (:thirty, :each_line, 13.34),   // 10.00 - 3.33 + 6.67
+    (:thirty, :daily_rate, 13.30),  // 10.00 + (0.66 - 0.33) * 10
+    (:real, :once, 12.86),          // (10.00 * 20 + 20.00 * 8) / 28
+    (:real, :each_line, 12.85),     // 10.00 - 2.86 + 5.71
+    (:real, :daily_rate, 12.88),    // 10.00 + (0.71 - 0.35) * 8
+  )
+  history = two_months(small, february, [(20, medium)])
+  expect bills(history, Policy { ..common, days, rounding }) == [amount, 20.00]
 }
 
 test "no mix of settings gives a negative bill, or changes a quiet month's" (
