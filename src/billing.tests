@@ -29,7 +29,14 @@ test "half a cent rounds up" {
 }
 
 test "a change that's undone in time is free under the common policy" {
-  requests = each([(9, large), (9, medium)], [(1, small), (30, medium)])
+  tiny = Plan { name: "Tiny", price: 5.00 }
+  requests: List<(Int, Plan)> = each(
+    [(9, large), (9, medium)],
+    [(1, small), (30, medium)],
+    [(3, small), (12, tiny), (30, medium)],
+    [(9, large), (9, small), (9, large), (9, medium)],
+    [(3, small), (9, large), (9, tiny), (20, medium)],
+  )
   expect bills(two_months(medium, april, requests), common) == [20.00, 20.00]
 }
 

@@ -1,67 +1,142 @@
-// Proves that under the common policy, a change that's undone before it takes effect costs nothing.
+// Proves that under the common policy, changes that are undone in time cost nothing.
 import ./billing { invoice_for }
 import ./history { Month, Plan, Request }
 import ./policy { common }
 import ./schedule { closing_plan, common_plan_on, daily_plans }
 
-// Says whether `undo` withdraws `change` before it has made a difference to any day. That's so for
-// any change that's undone on the same day. A downgrade can be undone until the month ends, unless
-// it replaced an upgrade, which would have started by then.
-pub spec fn is_undone_in_time(
+// A month that opens on `opening`, in two versions. In `taken`, any number of changes and then an
+// undo come between the earlier and the later requests. In `plain`, they were never made.
+pub spec data Detour {
   opening: Plan,
-  earlier: [Request],
-  change: Request,
+  earlier: List<Request>,
+  changes: List<Request>,
   undo: Request,
-) -> Bool {
-  wanted = earlier.last()?.plan else opening
-  held = common_plan_on(change.day, opening, earlier)
-  is_postponed = change.plan.price < held.price and (wanted == held or wanted.price < held.price)
-  undo.plan == wanted and (undo.day == change.day or is_postponed)
+  later: List<Request>,
+  plain: Month,
+  taken: Month,
 }
 
-// The month has the same invoice as if neither request had been made, and the next month begins on
-// the same plan.
-pub proof fn undoing_costs_nothing(
-  opening: Plan,
-  plain: Month,
-  detour: Month,
-  at: Size,
-  change: Request,
-  undo: Request,
-) {
-  require at <= plain.requests.size
-  require detour.period == plain.period
-  require detour.requests == plain.requests[..at] + [change, undo] + plain.requests[at..]
-  require is_undone_in_time(opening, plain.requests[..at], change, undo)
+// The versions differ only as described, and the undo asks for what was wanted before the changes.
+pub spec fn is_valid(detour: Detour) -> Bool {
+  detour.taken.period == detour.plain.period
+    and detour.plain.requests == detour.earlier + detour.later
+    and detour.taken.requests == detour.earlier + detour.changes + [detour.undo] + detour.later
+    and detour.undo.plan == (detour.earlier.last()?.plan else detour.opening)
+}
 
-  claim invoice_for(opening, detour, common) == invoice_for(opening, plain, common)
-  claim closing_plan(opening, detour) == closing_plan(opening, plain)
+spec fn plan_without_changes(detour: Detour, day: Int) -> Plan {
+  common_plan_on(day, detour.opening, detour.earlier)
+}
+
+spec fn plan_with_changes(detour: Detour, day: Int) -> Plan {
+  common_plan_on(day, detour.opening, detour.earlier + detour.changes)
+}
+
+// The changes haven't altered any day's plan, up to and including the day of the undo.
+pub spec fn has_had_no_effect(detour: Detour) -> Bool {
+  every day in 1..detour.undo.day + 1 {
+    plan_with_changes(detour, day) == plan_without_changes(detour, day)
+  }
+}
+
+// The month has the same invoice as if none of those requests had been made, and the next month
+// begins on the same plan.
+pub proof fn undoing_costs_nothing(detour: Detour) {
+  require is_valid(detour)
+  require has_had_no_effect(detour)
+
+  claim invoice_for(detour.opening, detour.taken, common)
+    == invoice_for(detour.opening, detour.plain, common)
+  claim closing_plan(detour.opening, detour.taken) == closing_plan(detour.opening, detour.plain)
 
   prove every day in 1..32 {
-    common_plan_on(day, opening, detour.requests) == common_plan_on(day, opening, plain.requests)
+    common_plan_on(day, detour.opening, detour.taken.requests)
+      == common_plan_on(day, detour.opening, detour.plain.requests)
   } by {
-    same_plan_on(day, opening, plain.requests[..at], change, undo, plain.requests[at..])
+    same_plan_on(day, detour, detour.later)
   }
 
-  prove daily_plans(opening, detour, common) == daily_plans(opening, plain, common)
+  prove daily_plans(detour.opening, detour.taken, common)
+    == daily_plans(detour.opening, detour.plain, common)
 }
 
-proof fn same_plan_on(
-  day: Int,
-  opening: Plan,
-  earlier: [Request],
-  change: Request,
-  undo: Request,
-  later: [Request],
-) {
-  require is_undone_in_time(opening, earlier, change, undo)
-  require change.day <= undo.day
-  require if earlier.last() is some(previous) { previous.day <= change.day }
+// The next two say which changes that covers, by their days and prices alone. First, any changes
+// at all that are made on the day of the undo.
+pub proof fn same_day_changes_have_no_effect(detour: Detour) {
+  require is_valid(detour)
+  require every change in detour.changes { change.day == detour.undo.day }
 
-  claim common_plan_on(day, opening, earlier + [change, undo] + later)
-    == common_plan_on(day, opening, earlier + later)
+  claim has_had_no_effect(detour)
+
+  prove every day in 1..detour.undo.day + 1 {
+    plan_with_changes(detour, day) == plan_without_changes(detour, day)
+  } by {
+    stays_on_plan(day, detour, detour.changes.size)
+  }
+}
+
+// Second, any downgrades in the month, along with upgrades that are replaced on their own day. No
+// upgrade may be waiting when they begin, since they'd hold it up.
+pub proof fn waiting_changes_have_no_effect(detour: Detour) {
+  require is_valid(detour)
+  require no_change_starts(detour)
+  require keeps_plan(detour.undo.plan, plan_in_force(detour))
+
+  claim has_had_no_effect(detour)
+
+  prove every day in 1..detour.undo.day + 1 {
+    plan_with_changes(detour, day) == plan_without_changes(detour, day)
+  } by {
+    stays_on_plan(day, detour, detour.changes.size)
+  }
+}
+
+// Each change is replaced on its own day, or has nothing to start until the next month.
+pub spec fn no_change_starts(detour: Detour) -> Bool {
+  every index, change in detour.changes {
+    day_of(detour, index + 1) == change.day or keeps_plan(change.plan, plan_in_force(detour))
+  }
+}
+
+// Asking for the plan in force, or for a cheaper one, changes nothing this month.
+pub spec fn keeps_plan(asked: Plan, held: Plan) -> Bool {
+  asked == held or asked.price < held.price
+}
+
+// This is the plan on the day of the first change.
+pub spec fn plan_in_force(detour: Detour) -> Plan {
+  plan_without_changes(detour, day_of(detour, 0))
+}
+
+// The undo counts as one more change.
+spec fn day_of(detour: Detour, index: Int) -> Int {
+  (detour.changes.get(index) else detour.undo).day
+}
+
+// After the first `count` changes, the plan in force has stayed so until the next one.
+proof fn stays_on_plan(day: Int, detour: Detour, count: Int) {
+  require is_valid(detour) and no_change_starts(detour)
+  require 0 <= count <= detour.changes.size and day <= day_of(detour, count)
+
+  claim day_of(detour, 0) <= day_of(detour, count)
+  claim common_plan_on(day, detour.opening, detour.earlier + detour.changes[..count])
+    == plan_without_changes(detour, min(day, day_of(detour, 0)))
+
+  if count > 0 {
+    prove day_of(detour, count - 1) == detour.taken.requests[detour.earlier.size + count - 1].day
+    prove day_of(detour, count) == detour.taken.requests[detour.earlier.size + count].day
+    stays_on_plan(min(day, day_of(detour, count - 1)), detour, count - 1)
+  }
+}
+
+proof fn same_plan_on(day: Int, detour: Detour, later: [Request]) {
+  require day >= 1
+  require is_valid(detour) and has_had_no_effect(detour)
+
+  claim common_plan_on(day, detour.opening, detour.earlier + detour.changes + [detour.undo] + later)
+    == common_plan_on(day, detour.opening, detour.earlier + later)
 
   if later.last() is some(latest) {
-    same_plan_on(min(day, latest.day), opening, earlier, change, undo, later[..later.size - 1])
+    same_plan_on(min(day, latest.day), detour, later[..later.size - 1])
   }
 }
