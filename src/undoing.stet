@@ -91,6 +91,27 @@ pub proof fn waiting_changes_have_no_effect(detour: Detour) {
   }
 }
 
+// If they do hold up an upgrade, the customer has fewer days of it, and pays no more.
+pub proof fn undoing_never_costs_more(detour: Detour) {
+  require is_valid(detour)
+  require no_change_starts(detour)
+
+  claim invoice_for(detour.opening, detour.taken, common).total
+    <= invoice_for(detour.opening, detour.plain, common).total
+  claim closing_plan(detour.opening, detour.taken) == closing_plan(detour.opening, detour.plain)
+
+  prove every day in 1..32 {
+    common_plan_on(day, detour.opening, detour.taken.requests).price
+      <= common_plan_on(day, detour.opening, detour.plain.requests).price
+  } by {
+    no_dearer_on(day, detour, detour.later)
+  }
+
+  taken = invoice_for(detour.opening, detour.taken, common)
+  plain = invoice_for(detour.opening, detour.plain, common)
+  no_dearer_in_all(taken.plans, plain.plans)
+}
+
 // Each change is replaced on its own day, or has nothing to start until the next month.
 pub spec fn no_change_starts(detour: Detour) -> Bool {
   every index, change in detour.changes {
@@ -139,4 +160,27 @@ proof fn same_plan_on(day: Int, detour: Detour, later: [Request]) {
   if later.last() is some(latest) {
     same_plan_on(min(day, latest.day), detour, later[..later.size - 1])
   }
+}
+
+proof fn no_dearer_on(day: Int, detour: Detour, later: [Request]) {
+  require is_valid(detour) and no_change_starts(detour)
+
+  claim common_plan_on(
+    day,
+    detour.opening,
+    detour.earlier + detour.changes + [detour.undo] + later,
+  ).price <= common_plan_on(day, detour.opening, detour.earlier + later).price
+
+  if later.last() is some(latest) {
+    no_dearer_on(min(day, latest.day), detour, later[..later.size - 1])
+  } else {
+    stays_on_plan(min(day, detour.undo.day), detour, detour.changes.size)
+  }
+}
+
+proof fn no_dearer_in_all(some_plans: [Plan], others: [Plan]) {
+  require some_plans.size == others.size
+  require every index, plan in some_plans { plan.price <= others[index].price }
+
+  claim some_plans.sum(plan => plan.price.units) <= others.sum(plan => plan.price.units)
 }

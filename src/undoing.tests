@@ -2,8 +2,8 @@ import time
 import ./history { days_in }
 import ./samples { Sketch, PlanIndex }
 
-// The proof leaves out a downgrade that replaced an upgrade. Undoing that one may save the customer
-// some days of the dearer plan, but it mustn't cost them anything.
+// Undoing a downgrade that replaced an upgrade may save the customer some days of the dearer plan,
+// but it mustn't cost them anything.
 test "no downgrade that's undone within its month raises the bill" (
   sketch: Sketch,
   index: PlanIndex,
