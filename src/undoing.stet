@@ -1,6 +1,6 @@
 // Proves that under the common policy, changes that are undone in time cost nothing.
-import ./billing { invoice_for }
-import ./history { Month, Plan, Request }
+import ./billing { invoice_for, wanted_after }
+import ./history { History, Month, Plan, Request }
 import ./policy { common }
 import ./schedule { closing_plan, common_plan_on, daily_plans }
 
@@ -58,6 +58,32 @@ pub proof fn undoing_costs_nothing(detour: Detour) {
 
   prove daily_plans(detour.opening, detour.taken, common)
     == daily_plans(detour.opening, detour.plain, common)
+}
+
+// So every invoice in a history is the same, with or without the detour in month `at`. These
+// are the invoices that `billing.invoices` claims to return.
+pub proof fn undoing_changes_no_invoice(detour: Detour, plain: History, taken: History, at: Size) {
+  require is_valid(detour)
+  require has_had_no_effect(detour)
+  require at < plain.months.size and plain.months[at] == detour.plain
+  require detour.opening == wanted_after(plain.first_plan, plain.months[..at])
+  require taken.first_plan == plain.first_plan
+  require taken.months == plain.months.with_item_at(at, detour.taken)
+
+  claim every index, month in taken.months {
+    invoice_for(wanted_after(taken.first_plan, taken.months[..index]), month, common)
+      == invoice_for(
+        wanted_after(plain.first_plan, plain.months[..index]),
+        plain.months[index],
+        common,
+      )
+  }
+
+  undoing_costs_nothing(detour)
+  prove every count in 0..plain.months.size {
+    wanted_after(plain.first_plan, taken.months[..count])
+      == wanted_after(plain.first_plan, plain.months[..count])
+  }
 }
 
 // The next two say which changes that covers, by their days and prices alone. First, any changes
