@@ -22,6 +22,9 @@ pub spec fn wanted_after(first_plan: Plan, months: [Month]) -> Plan {
 
 // Returns the amount of each month's bill.
 pub fn bills(history: History, settings: Policy) -> List<Usd> {
+  claim result.size == history.months.size
+  claim every index, amount in result { amount == invoices(history, settings)[index].total }
+
   invoices(history, settings).map(invoice => invoice.total)
 }
 

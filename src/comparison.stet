@@ -9,6 +9,13 @@ import ./policy { Policy }
 pub data Outcome { id: Id, habit: Habit, before: Usd, after: Usd }
 
 pub fn Outcome.of(customer: Customer, proposed: Policy) -> Outcome {
+  claim result.id == customer.id and result.habit == customer.habit
+  claim result.after == billing.bills(customer.history, proposed).sum()
+  claim match customer.id.company {
+    :alder => result.before == billing.bills(customer.history, policy.alder).sum()
+    :birch => result.before == billing.bills(customer.history, policy.birch).sum()
+  }
+
   Outcome {
     id: customer.id,
     habit: customer.habit,
@@ -25,6 +32,13 @@ pub fn outcomes(
   customer_count: Size,
   proposed: Policy,
 ) -> List<Outcome> {
+  // Each of the company's customers is there once, with their own bills.
+  claim result.size == customer_count
+  claim every index, outcome in result {
+    outcome.id == Id { company, number: index + 1 }
+      and outcome == Outcome.of(customers.made_up(seed, outcome.id), proposed)
+  }
+
   List.filled_by(customer_count, index => {
     Outcome.of(customers.made_up(seed, Id { company, number: index + 1 }), proposed)
   })
@@ -47,6 +61,11 @@ pub fn Tally.of(group: [Outcome]) -> Tally {
   claim result.less == group.count(outcome => outcome.after < outcome.before)
   claim result.before == group.sum(outcome => outcome.before)
   claim result.after == group.sum(outcome => outcome.after)
+  claim result.extra == group.sum(outcome => if outcome.after > outcome.before {
+    outcome.after - outcome.before
+  } else {
+    0
+  })
 
   // Every customer is counted once, and every cent of the change is somebody's.
   claim result.more + result.same + result.less == group.size
@@ -73,6 +92,15 @@ pub fn Tally.of(group: [Outcome]) -> Tally {
 // Returns up to `limit` of those who pay more, with the largest increase first. Ties keep their
 // order.
 pub fn largest_increases(group: [Outcome], limit: Size) -> List<Outcome> {
+  claim result.size == min(limit, group.count(outcome => outcome.after > outcome.before))
+  claim every outcome in result { group.has(outcome) and outcome.after > outcome.before }
+  claim every i in 1..result.size { result[i - 1].change() >= result[i].change() }
+
+  // Nobody is left out for someone whose increase is smaller.
+  claim every outcome in group {
+    result.has(outcome) or every listed in result { listed.change() >= outcome.change() }
+  }
+
   var increases = group.filter(outcome => outcome.change() > 0)
   increases.sort_by(outcome => -outcome.change())
   increases.truncate(limit)

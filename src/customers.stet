@@ -61,6 +61,8 @@ pub Id is Shown, FromText {
 
 // A customer depends only on the seed and the id, so it's the same however many others there are.
 pub fn made_up(seed: Int, id: Id) -> Customer {
+  claim result.id == id
+
   var rng = random.stream(i128(seed) * Company.all.size + Int(id.company), id.number)
   chosen = rng.weighted(Habit.all.map(habit => habit.share)) else panic("the shares are positive")
   habit = Habit.all[chosen]
