@@ -42,6 +42,13 @@ fn Options.proposed(self) -> Policy {
   Policy { days: @days, upgrades: @upgrades, downgrades: @downgrades, rounding: @rounding }
 }
 
+spec fn Options.has_chosen(self, settings: Policy) -> Bool {
+  settings.days == @days
+    and settings.rounding == @rounding
+    and settings.upgrades == @upgrades
+    and settings.downgrades == @downgrades
+}
+
 fn run(options: Options) -> Text {
   // The comparison takes the old bills from the compatibility settings, so it means nothing unless
   // they agree with Python on these same customers.
@@ -50,6 +57,17 @@ fn run(options: Options) -> Text {
   }
 
   claim before report.statement(_, _) { agreement.check_all returned _ }
+
+  // The customers and the policy are the ones that the options chose.
+  claim before report.statement(customer, settings) {
+    options.show is some(id)
+      and customer == customers.made_up(options.seed, id)
+      and options.has_chosen(settings)
+  }
+
+  claim before comparison.outcomes(_, seed, count, settings) {
+    seed == options.seed and count == options.customers and options.has_chosen(settings)
+  }
 
   tested = agreement.check_all(options.seed, options.customers)
   proposed = options.proposed()

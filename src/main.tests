@@ -2,6 +2,7 @@
 import system { FakeEnv, FakeLog, FakeStdout }
 import unix { FakeStderr }
 import ./history { History, Usd }
+import ./model
 import ./old_billing { OldBilling }
 
 with Env = FakeEnv.new(),
@@ -36,6 +37,65 @@ test "a trial of one company's own rules changes nothing for its customers" {
     Stdout.out.utf8_lossy().cut_text("{company}'s customers") else panic("no section")
   expect section.split_text("\n\n").get(1)
     == "Paying more: 0 of 50, by $0.00 in all.\nPaying less: 0, by $0.00 in all."
+}
+
+// Every setting of this policy differs from the common one's.
+const trial = Policy {
+  days: :thirty,
+  upgrades: :next_month,
+  downgrades: :next_day,
+  rounding: :daily_rate,
+}
+
+const trial_options = "--customers 20 --seed 7 --days thirty --upgrades next-month --downgrades next-day --rounding daily-rate"
+
+const trial_heading = """
+  Both settings match their old Python functions to the cent on 6,440 histories.
+
+  Trial policy: thirty-day months, daily rates rounded down,
+    upgrades from the next month, downgrades from the next day.
+
+  """
+
+test "the comparison is of the seed's customers, under the policy in its heading" {
+  for word in "{trial_options} --top 1".words() { Env.arguments.push(word) }
+  sections = Company.all.map(company => {
+    outcomes = List.filled_by(20, index => {
+      customer = customers.made_up(7, Id { company, number: index + 1 })
+      comparison.Outcome {
+        id: customer.id,
+        habit: customer.habit,
+        before: model.bills(customer.history, company.settings).sum(),
+        after: model.bills(customer.history, trial).sum(),
+      }
+    })
+
+    report.side(company, outcomes, 1)
+  })
+
+  expect main() == 0 and Stdout.out == "{trial_heading}\n{sections.join("\n")}"
+}
+
+test "--top says how many increases are listed" {
+  Env.arguments = ["--customers", "50", "--top", "7"]
+  expect main() == 0 and Stdout.out.utf8_lossy().count("\nalder-") == 7
+}
+
+test "--show is of the seed's customer, under the policy in its heading" {
+  for word in "{trial_options} --show alder-2".words() { Env.arguments.push(word) }
+  id = Id { company: :alder, number: 2 }
+  statement = report.statement(customers.made_up(7, id), trial)
+
+  expect statement != report.statement(customers.made_up(1, id), trial)
+  expect statement != report.statement(customers.made_up(7, id), policy.common)
+  expect main() == 0 and Stdout.out == "{trial_heading}\n{statement}"
+}
+
+test "one changed setting makes a trial policy" {
+  option =
+    each("--days thirty", "--upgrades at-once", "--downgrades at-once", "--rounding each-line")
+  for word in "--customers 1 {option}".words() { Env.arguments.push(word) }
+  expect main() == 0 and Stdout.out.contains("\nTrial policy: ")
 }
 
 test "--show prints one customer in place of the comparison" {
@@ -90,6 +150,12 @@ Broken is OldBilling {
 test "an exception in Python stops the command" with OldBilling = Broken {} {
   expect main() == 1 and Stdout.out == ""
   expect Stderr.bytes == "prorate: an old function failed: division by zero\n"
+}
+
+test "lost output is reported" {
+  Env.arguments = ["--customers", "1"]
+  Stdout.lost = true
+  expect main() == 3 and Log.lines.any(line => line.contains("the output is incomplete"))
 }
 
 test "a bad option is refused" {

@@ -1,4 +1,5 @@
 import ./customers { Id }
+import ./model
 import ./samples { april, large, medium, small, two_months }
 
 expect amounts(1234.50, 1234.51) == ["$1,234.50", "$1,234.51", "+$0.01"]
@@ -38,6 +39,12 @@ test "a company's section shows who pays more, by habit and by name" {
     """
 }
 
+test "each habit's customers are in its own row" {
+  habit = each(Habit.all)
+  rows = by_habit([paying(1, habit, 10, 11)]).lines()
+  expect rows.size == 3 and rows[1].starts_with(habit.description) and rows[1].ends_with("+$1.00")
+}
+
 test "there's no list of increases if nobody pays more" {
   expect not side(:birch, [paying(1, :steady, 20, 20)], 5).contains("Largest increases")
 }
@@ -61,4 +68,30 @@ test "a statement shows each month, and which plan each day was on" {
       new: Medium 1, Large 2-30
 
     """
+}
+
+test "a statement's bills and plans are the model's, under any policy" (
+  seed: Int,
+  id: Id,
+  proposed: Policy,
+) {
+  customer = customers.made_up(seed, id)
+  before = model.bills(customer.history, id.company.settings)
+  after = model.bills(customer.history, proposed)
+  lines = statement(customer, proposed).lines().map(line => line.words().list().join(" "))
+
+  for index, month in customer.history.months {
+    expect lines.has("{month.period} {amounts(before[index], after[index]).join(" ")}")
+  }
+
+  expect lines.has("Total {amounts(before.sum(), after.sum()).join(" ")}")
+
+  var new_plans = List<Text>()
+  for index, lived in model.months(customer.history, proposed) {
+    if not customer.history.months[index].requests.is_empty() {
+      new_plans.push("new: {spans(Invoice { plans: lived.plans, total: after[index] })}")
+    }
+  }
+
+  expect lines.filter(line => line.starts_with("new: ")) == new_plans
 }
