@@ -19,7 +19,17 @@ pub data History { first_plan: Plan, months: List<Month> }
   where months.size >= 1,
     every i in 1..months.size { months[i - 1].period.months_until(months[i].period) == 1 }
 
-pub fn days_in(period: time.YearMonth) -> Int { time.days_in_month(period.year, period.month) }
+pub fn days_in(period: time.YearMonth) -> Int {
+  // The claims about bills rely on this too, so it has its own, from the calendar.
+  claim result == match period.month {
+    2 if period.year % 4 == 0 and (period.year % 100 != 0 or period.year % 400 == 0) => 29
+    2 => 28
+    4 | 6 | 9 | 11 => 30
+    else => 31
+  }
+
+  time.days_in_month(period.year, period.month)
+}
 
 pub fn Month.date_of(self, request: Request) -> Text { "{@period}-{request.day.zero_pad(2)}" }
 
