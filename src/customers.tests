@@ -33,3 +33,26 @@ test "the seed decides the history" {
   expect made_up(1, id) == made_up(1, id)
   expect made_up(1, id) != made_up(2, id)
 }
+
+// The report's rows are labeled by habit. One who has run out of plans asks for the same one again.
+test "each month's requests are what the customer's habit says" (seed: Int, id: Id) {
+  customer = made_up(seed, id)
+  var held = customer.history.first_plan
+  for month in customer.history.months {
+    final = month.requests.last() else continue
+    first = month.requests[0]
+    is_single = month.requests.size == 1
+    goes_back = month.requests.size == 2 and final.plan == held
+    expect match customer.habit {
+      :steady => false
+      :growing => is_single and first.plan.price >= held.price
+      :shrinking => is_single and first.plan.price <= held.price
+      :borrowing => goes_back and first.plan.price > held.price and first.day < final.day
+      :slipping => goes_back and first.plan.price > held.price and first.day == final.day
+      :wavering => goes_back and first.plan.price < held.price and first.day < final.day
+      :last_minute => is_single and first.day > days_in(month.period) - 3
+    }
+
+    held = final.plan
+  }
+}

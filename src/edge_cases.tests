@@ -7,3 +7,16 @@ test "every length of month has a change on its first day, and on its last" {
   day = each(1, length)
   expect months.any(month => (days_in(month.period) == length and month.requests[0].day == day))
 }
+
+test "a quiet month follows each case, so that a postponed change is billed" {
+  expect histories()
+    .all(history => (history.months.size == 2 and history.months[1].requests.is_empty()))
+}
+
+test "there are moves to a dearer plan, a cheaper one, a free one and another at the same price" {
+  moves = histories().map(history => (history.first_plan, history.months[0].requests[0].plan))
+  expect moves.any(((from, to)) => to.price > from.price)
+  expect moves.any(((from, to)) => 0 < to.price < from.price)
+  expect moves.any(((from, to)) => 0 == to.price < from.price)
+  expect moves.any(((from, to)) => (to.price == from.price and to != from))
+}
