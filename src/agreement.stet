@@ -58,7 +58,6 @@ pub fn check_all(seed: Int, customer_count: Size) -> Int {
   }
 
   for done, company in Company.all {
-    invariant was_asked(tested)
     invariant every id: Id {
       if Int(id.company) < done and id.number <= customer_count { has_agreed_for(seed, id) }
     }
@@ -80,11 +79,6 @@ fn check_customers(company: Company, seed: Int, customer_count: Size) {
   claim if succeeds { was_asked(customer_count) }
 
   for index in 0..customer_count {
-    invariant was_asked(index)
-    invariant every id: Id {
-      if id.company == company and id.number <= index { has_agreed_for(seed, id) }
-    }
-
     check(customers.made_up(seed, Id { company, number: index + 1 }).history)
   }
 }

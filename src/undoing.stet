@@ -55,9 +55,6 @@ pub proof fn undoing_costs_nothing(detour: Detour) {
   } by {
     same_plan_on(day, detour, detour.later)
   }
-
-  prove daily_plans(detour.opening, detour.taken, common)
-    == daily_plans(detour.opening, detour.plain, common)
 }
 
 // So every invoice in a history is the same, with or without the detour in month `at`. These
@@ -170,8 +167,6 @@ proof fn stays_on_plan(day: Int, detour: Detour, count: Int) {
     == plan_without_changes(detour, min(day, day_of(detour, 0)))
 
   if count > 0 {
-    prove day_of(detour, count - 1) == detour.taken.requests[detour.earlier.size + count - 1].day
-    prove day_of(detour, count) == detour.taken.requests[detour.earlier.size + count].day
     stays_on_plan(min(day, day_of(detour, count - 1)), detour, count - 1)
   }
 }
