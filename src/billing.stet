@@ -72,7 +72,22 @@ pub fn invoice_for(opening: Plan, month: Month, settings: Policy) -> Invoice {
   claim if month.requests.is_empty() { result.total == opening.price }
 
   plans = schedule.daily_plans(opening, month, settings)
+
+  // Without this step, the proof about the dearest and cheapest plans takes a long search.
+  proof average_is_between(plans)
   Invoice { total: prorated(opening, plans, settings), plans }
+}
+
+proof fn average_is_between(plans: [Plan]) {
+  require plans.size >= 1
+
+  claim any plan in plans {
+    plans.sum(each => each.price.units) <= plan.price.units * plans.size
+  }
+
+  claim any plan in plans {
+    plans.sum(each => each.price.units) >= plan.price.units * plans.size
+  }
 }
 
 // Charges for the opening plan in full. When another plan starts, it credits what's left of the
