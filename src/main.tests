@@ -169,3 +169,9 @@ test "a bad option is refused" {
   )
   expect main() == 2 and Stdout.out == ""
 }
+
+test "a negative --customers is told the real minimum" {
+  Env.arguments = ["--customers", "-1"]
+  expect main() == 2
+  expect Log.lines == ["prorate: --customers must be at least 1, and not too large (see --help)"]
+}
