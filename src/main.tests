@@ -175,3 +175,27 @@ test "a negative --customers is told the real minimum" {
   expect main() == 2
   expect Log.lines == ["prorate: --customers must be at least 1, and not too large (see --help)"]
 }
+
+fn help_text() -> Text {
+  _ = cli.parse<Options>("prorate", ["--help"]) catch e {
+    return e.help.map(line => "{line}").join("\n")
+  }
+
+  panic("--help stops the parse")
+}
+
+test "each minimum that --help gives is the least that its option accepts" {
+  var minimums = List<(Text, Int)>()
+  for line in help_text().lines() {
+    for rest in line.split_text("(at least ").list()[1..] {
+      least = rest.cut(')').0.to_int() else panic("a minimum is a number")
+      minimums.push((line.trim().cut(' ').0, least))
+    }
+  }
+
+  expect not minimums.is_empty()
+  for (option, least) in minimums {
+    _ = cli.parse<Options>("prorate", [option, "{least}"])
+    expect cli.parse<Options>("prorate", [option, "{least - 1}"]) fails cli.Error { .. }
+  }
+}
