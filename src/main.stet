@@ -36,7 +36,8 @@ Options is cli.Cli {
   rounding as "--rounding"
 }
 
-type Count = Size where it >= 1
+// This spells out the range of a Size, since --help would give both minimums for `Size where …`.
+type Count = Int where 1 <= it <= 1 << 56
 
 fn Options.proposed(self) -> Policy {
   Policy { days: @days, upgrades: @upgrades, downgrades: @downgrades, rounding: @rounding }
