@@ -34,6 +34,15 @@ test "the seed decides the history" {
   expect made_up(1, id) != made_up(2, id)
 }
 
+// One customer may have the same history under two seeds by chance, but not twenty of them.
+fn first_customers(seed: Int, company: Company) -> List<Customer> {
+  List.filled_by(20, index => made_up(seed, Id { company, number: index + 1 }))
+}
+
+test "the seed -1 doesn't make up the largest seed's customers" {
+  expect first_customers(-1, :alder) != first_customers(Int.max_value(), :alder)
+}
+
 // The report's rows are labeled by habit. One who has run out of plans asks for the same one again.
 test "each month's requests are what the customer's habit says" (seed: Int, id: Id) {
   customer = made_up(seed, id)
