@@ -43,6 +43,14 @@ test "the seed -1 doesn't make up the largest seed's customers" {
   expect first_customers(-1, :alder) != first_customers(Int.max_value(), :alder)
 }
 
+test "every bit of the seed counts" (seed: Int, company: Company) {
+  original = first_customers(seed, company)
+  for bit in 0..64 {
+    other = Int.wrap(u64.wrap(seed) ^ (u64(1) << bit))
+    expect first_customers(other, company) != original
+  }
+}
+
 // The report's rows are labeled by habit. One who has run out of plans asks for the same one again.
 test "each month's requests are what the customer's habit says" (seed: Int, id: Id) {
   customer = made_up(seed, id)
