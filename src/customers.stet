@@ -63,7 +63,10 @@ pub Id is Shown, FromText {
 pub fn made_up(seed: Int, id: Id) -> Customer {
   claim result.id == id
 
-  var rng = random.stream(i128(seed) * Company.all.size + Int(id.company), id.number)
+  // Only 64 bits of a generator's seed count, and the company takes one, so the seed's sign goes
+  // with the customer's number.
+  index = if seed < 0 { -id.number } else { id.number }
+  var rng = random.stream(i128(seed) * Company.all.size + Int(id.company), index)
   chosen = rng.weighted(Habit.all.map(habit => habit.share)) else panic("the shares are positive")
   habit = Habit.all[chosen]
   plans = plans_of(id.company)
