@@ -24,7 +24,12 @@ pub fn Outcome.of(customer: Customer, proposed: Policy) -> Outcome {
   }
 }
 
-pub fn Outcome.change(self) -> Usd { @after - @before }
+pub fn Outcome.change(self) -> Usd {
+  // The claims about the largest increases rely on this.
+  claim @before + result == @after
+
+  @after - @before
+}
 
 pub fn outcomes(
   company: Company,
@@ -95,6 +100,11 @@ pub fn largest_increases(group: [Outcome], limit: Size) -> List<Outcome> {
   claim result.size == min(limit, group.count(outcome => outcome.after > outcome.before))
   claim every outcome in result { group.has(outcome) and outcome.after > outcome.before }
   claim every i in 1..result.size { result[i - 1].change() >= result[i].change() }
+
+  // Nobody is listed again in place of someone else.
+  claim every outcome in result {
+    result.count(each => each == outcome) <= group.count(each => each == outcome)
+  }
 
   // Nobody is left out for someone whose increase is smaller.
   claim every outcome in group {
