@@ -70,6 +70,15 @@ fn run(options: Options) -> Text {
     seed == options.seed and count == options.customers and options.has_chosen(settings)
   }
 
+  // Each company gets a section, which is made from all of its own outcomes.
+  claim if succeeds and options.show is none {
+    every company: Company { report.side(company: company) returned _ }
+  }
+
+  claim before report.side(company, outcomes, top) {
+    top == options.top and comparison.outcomes(company: company) returned outcomes
+  }
+
   tested = agreement.check_all(options.seed, options.customers)
   proposed = options.proposed()
   title = if proposed == policy.common { "Common policy" } else { "Trial policy" }

@@ -9,6 +9,8 @@ import ./policy { Policy }
 
 // Returns one company's section. It lists up to `top` of the customers who pay more.
 pub fn side(company: Company, outcomes: [Outcome], top: Size) -> Text {
+  claim before comparison.largest_increases(group, limit) { group == outcomes and limit == top }
+
   all = Tally.of(outcomes)
   var text =
     "{company.title}'s customers in {customers.year}\n{rules("Old rules", company.settings)}\n"
