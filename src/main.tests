@@ -81,6 +81,11 @@ test "--top says how many increases are listed" {
   expect main() == 0 and Stdout.out.utf8_lossy().count("\nalder-") == 7
 }
 
+test "five increases are listed by default" {
+  Env.arguments = ["--customers", "50"]
+  expect main() == 0 and Stdout.out.utf8_lossy().count("\nalder-") == 5
+}
+
 test "--show is of the seed's customer, under the policy in its heading" {
   for word in "{trial_options} --show alder-2".words() { Env.arguments.push(word) }
   id = Id { company: :alder, number: 2 }
