@@ -20,3 +20,9 @@ test "there are moves to a dearer plan, a cheaper one, a free one and another at
   expect moves.any(((from, to)) => 0 == to.price < from.price)
   expect moves.any(((from, to)) => (to.price == from.price and to != from))
 }
+
+// Alder's rounding of a half shows only if there's a half to round.
+test "there's a change whose charge, in a thirty-day month, ends in half a cent" {
+  requests = histories().flat_map(history => history.months[0].requests)
+  expect requests.any(request => request.plan.price.units * (31 - min(request.day, 30)) % 30 == 15)
+}
