@@ -10,9 +10,15 @@ SPEC.md leaves these to us. Each has an answer for now, which the owner should c
    pays for that day. The thirty-day company, which we call Alder, rounds each credit and each
    charge to the nearest cent. The real-day company, Birch, rounds each plan's daily rate down.
 3. **What undoes a change?** Asking again for the plan that was wanted before it, or before several
-   changes in a row. There's one odd case. If a downgrade replaces an upgrade on the day it was asked
-   for, and the customer asks for the upgrade again on a later day, it's a new upgrade. The days
-   between stay on the old plan.
+   changes in a row. There are two odd cases, here for a customer on a $20 plan in April.
+   - They ask for $40 and then $10 on the 11th, and for $40 again on the 20th. That's a new upgrade,
+     so the days between stay on $20, and April costs $26.67 and not $32.67. The alternative is to
+     backdate the upgrade, and charge for days on a plan that they didn't have.
+   - They ask for $10 on the 3rd, and for $40 and then $20 on the 9th. That undoes the waiting
+     downgrade too, so May costs $20 and not $10. To undo just the upgrade, they have to ask for
+     $10. The alternative is a separate request that cancels only the latest change.
+4. **Should the report count only histories that differ?** It counts one for each edge case and each
+   customer, and some customers have the same history. Of the default 8,400, 7,911 differ.
 
 ## Rules that must always hold
 1. Alder's setting bills what Alder's old function billed, to the cent, on every tested history.
