@@ -1,24 +1,16 @@
 # Notes
 
 ## Open questions
-SPEC.md leaves these to us. Each has an answer for now, which the owner should confirm.
+Each has an answer for now, which the owner should confirm.
 
-1. **What is the common policy?** We propose real days, upgrades from the next day, downgrades from
-   the next month, and one rounding for each month's bill. Postponing downgrades is what makes
-   customers of the thirty-day company pay more.
-2. **How did the old functions round, and who paid for the day of a change?** In both, the new plan
-   pays for that day. The thirty-day company, which we call Alder, rounds each credit and each
-   charge to the nearest cent. The real-day company, Birch, rounds each plan's daily rate down.
-3. **What undoes a change?** Asking again for the plan that was wanted before it, or before several
-   changes in a row. There are two odd cases, here for a customer on a $20 plan in April.
-   - They ask for $40 and then $10 on the 11th, and for $40 again on the 20th. That's a new upgrade,
-     so the days between stay on $20, and April costs $26.67 and not $32.67. The alternative is to
-     backdate the upgrade, and charge for days on a plan that they didn't have.
-   - They ask for $10 on the 3rd, and for $40 and then $20 on the 9th. That undoes the waiting
-     downgrade too, so May costs $20 and not $10. To undo just the upgrade, they have to ask for
-     $10. The alternative is a separate request that cancels only the latest change.
-4. **Should the report count only histories that differ?** It counts one for each edge case and each
-   customer, and some customers have the same history. Of the default 8,400, 7,911 differ.
+1. **May a mismatch say which real customer it's about?** We take rule 10 to mean no. If a setting
+   and its old function differ on a real customer, or the function raises an error, the message has
+   no id, line number, history or error text. So finding that customer means splitting the file.
+   The alternative is to give the line number of their first row.
+2. **Should `--csv` guard against formulas?** It writes each customer's name exactly as the export
+   has it, so a spreadsheet may run a name such as `=1+1`, and may show `007` as 7. Import that
+   column as text. The alternative is to put a `'` before such names, which then no longer match
+   the export.
 
 ## Rules that must always hold
 1. Alder's setting bills what Alder's old function billed, to the cent, on every tested history.
@@ -31,19 +23,56 @@ SPEC.md leaves these to us. Each has an answer for now, which the owner should c
 5. I'm never charged under a plan before I've asked for it, and under the common policy a month
    never costs more than the dearest plan that I was on.
 6. The comparison counts every customer once, and its totals are the sums of their bills.
-7. The figures under a heading are those of the policy that it names, for the seed that I gave.
+7. The figures under a heading are those of the policy that it names, for the seed that I gave, or
+   for my file and year.
+8. I never get figures from part of a file. Each customer who's billed is counted once, with all of
+   their rows for the year and nobody else's.
+9. Reordering a file's rows changes no answer, so long as each customer's rows of one date keep
+   their order.
+10. Nothing about a real customer is printed, in any form, until both old functions have matched
+    their settings on that customer's history.
 
 ## Other rules
-- Bills are by calendar month. A history has no sign-up or cancellation partway through one.
+### Billing
+- Bills are by calendar month. Joining is an upgrade from `No plan` at $0.00, and cancelling is a
+  request with price 0.
+- In both old functions, the new plan pays for the day of a change.
 - A downgrade is a move to a cheaper plan than the one in force. A move to another plan at the same
-  price is treated as an upgrade.
+  price is treated as an upgrade. The same name at another price is another plan.
 - Only one change waits at a time, so a new request replaces it.
+- A change is undone by asking again for the plan that was wanted before it, or before several
+  changes in a row. There are two odd cases, here for a customer on a $20 plan in April.
+  - They ask for $40 and then $10 on the 11th, and for $40 again on the 20th. That's a new upgrade,
+    which isn't backdated, so the days between stay on $20, and April costs $26.67.
+  - They ask for $10 on the 3rd, and for $40 and then $20 on the 9th. That undoes the waiting
+    downgrade too, so May costs $20. To undo just the upgrade, they have to ask for $10.
 - With `--days thirty`, the plan on the 31st pays for the 30th, and February's last plan pays for the
   days that it lacks. So a next-day change that's asked for on February's last day waits for March.
 - With `--rounding daily-rate`, the month's opening plan is charged in full, and a change adds or
   credits the difference between the daily rates. The cents that its rate leaves out aren't credited.
 - Half a cent rounds up.
-- A customer's history depends only on the seed and their id, and not on `--customers`.
-- "Pays more" compares the totals for the whole year. Equal increases are listed by customer number.
 - An Alder customer who undoes a downgrade days later pays more than before, because Alder credited
   those days. Under the common policy they pay just what they would have with no change.
+
+### The export
+- Fields are taken exactly as written: nothing is trimmed, and case matters. So `007` and `7` are
+  two customers, and a line of only spaces is a bad row.
+- A price is digits, with perhaps a point and one or two more. `.5`, `5.`, `+5`, `1e3` and `3.490`
+  are refused.
+- An ignored column may be named twice, and its fields may span lines. A bad row is named by the
+  line on which it starts, with one reason. No refusal quotes the file.
+- A customer opens the year on their last row before it. Failing that, their first row is their
+  opening plan, and not a request, if it's dated January 1. Otherwise they open on `No plan`.
+- Later years' rows have no effect, and someone with only those is left out. Someone who cancelled
+  before the year is still counted, with bills of $0.00.
+- A real customer's habit comes from comparing each of the year's requests with the price that they
+  wanted before it, whether or not that had taken effect.
+
+### The output
+- The count of histories is the edge cases plus the customers billed, even if some are the same.
+- A made-up customer's history depends only on the seed and their id, and not on `--customers`.
+- "Pays more" compares the totals for the whole year. Equal increases are listed by number for
+  made-up customers, and in the byte order of the ids for real ones.
+- `--csv` lists everyone in that order, whatever `--top` is. The worst month is the one whose bill
+  rises most, and the earliest on a tie, even for a customer who pays less over the year.
+- The report and `--show` print a control character in a name as U+FFFD. `--csv` keeps it.
