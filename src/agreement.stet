@@ -1,7 +1,7 @@
 // Tests each compatibility setting against the old function that it replaces.
 import ./billing
 import ./company { Company }
-import ./customers { Id }
+import ./customers { Number }
 import ./edge_cases
 import ./history { History, Usd }
 import ./old_billing { OldBilling }
@@ -24,8 +24,8 @@ spec fn are_billed(history: History, settings: Policy, amounts: [Usd]) -> Bool {
   if billing.bills(history, settings) returns new_bills { new_bills == amounts }
 }
 
-spec fn has_agreed_for(seed: Int, id: Id) -> Bool {
-  if customers.made_up(seed, id) returns customer { has_agreed_on(customer.history) }
+spec fn has_agreed_for(seed: Int, company: Company, number: Number) -> Bool {
+  if customers.made_up(seed, company, number) returns customer { has_agreed_on(customer.history) }
 }
 
 // Each old function has been run this many times.
@@ -41,8 +41,8 @@ pub fn check_all(seed: Int, customer_count: Size) -> Int {
   }
 
   claim if succeeds {
-    every id: Id {
-      if id.number <= customer_count { has_agreed_for(seed, id) }
+    every company: Company {
+      every index in 0..customer_count { has_agreed_for(seed, company, index + 1) }
     }
   }
 
@@ -58,8 +58,8 @@ pub fn check_all(seed: Int, customer_count: Size) -> Int {
   }
 
   for done, company in Company.all {
-    invariant every id: Id {
-      if Int(id.company) < done and id.number <= customer_count { has_agreed_for(seed, id) }
+    invariant every earlier in Company.all[..done] {
+      every index in 0..customer_count { has_agreed_for(seed, earlier, index + 1) }
     }
 
     check_customers(company, seed, customer_count)
@@ -71,16 +71,12 @@ pub fn check_all(seed: Int, customer_count: Size) -> Int {
 
 fn check_customers(company: Company, seed: Int, customer_count: Size) {
   claim if succeeds {
-    every id: Id {
-      if id.company == company and id.number <= customer_count { has_agreed_for(seed, id) }
-    }
+    every index in 0..customer_count { has_agreed_for(seed, company, index + 1) }
   }
 
   claim if succeeds { was_asked(customer_count) }
 
-  for index in 0..customer_count {
-    check(customers.made_up(seed, Id { company, number: index + 1 }).history)
-  }
+  for index in 0..customer_count { check(customers.made_up(seed, company, index + 1).history) }
 }
 
 fn check(history: History) {

@@ -8,9 +8,7 @@ test "both settings agree with Python on the edge cases and the made-up customer
 test "Python is asked about the edge cases, and then about each customer that the seed makes" {
   var expected = edge_cases.histories()
   for company in Company.all {
-    for number in 1..=3 {
-      expected.push(customers.made_up(7, Id { company, number }).history)
-    }
+    for number in 1..=3 { expected.push(customers.made_up(7, company, number).history) }
   }
 
   expect check_all(7, 3) == expected.size

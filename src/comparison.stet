@@ -40,12 +40,12 @@ pub fn outcomes(
   // Each of the company's customers is there once, with their own bills.
   claim result.size == customer_count
   claim every index, outcome in result {
-    outcome.id == Id { company, number: index + 1 }
-      and outcome == Outcome.of(customers.made_up(seed, outcome.id), proposed)
+    outcome.id == Id { company, name: "{index + 1}" }
+      and outcome == Outcome.of(customers.made_up(seed, company, index + 1), proposed)
   }
 
   List.filled_by(customer_count, index => {
-    Outcome.of(customers.made_up(seed, Id { company, number: index + 1 }), proposed)
+    Outcome.of(customers.made_up(seed, company, index + 1), proposed)
   })
 }
 

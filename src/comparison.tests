@@ -3,7 +3,7 @@ import ./policy { common }
 import ./samples { april, large, small, two_months }
 
 fn paying(number: customers.Number, before: Usd, after: Usd) -> Outcome {
-  Outcome { id: Id { company: :alder, number }, habit: :growing, before, after }
+  Outcome { id: Id { company: :alder, name: "{number}" }, habit: :growing, before, after }
 }
 
 fn sample_group() -> List<Outcome> {
@@ -12,7 +12,7 @@ fn sample_group() -> List<Outcome> {
 
 test "a downgrade costs an Alder customer more, and a Birch customer the same" {
   (company, before): (Company, Usd) = each((:alder, 35.00), (:birch, 50.00))
-  id = Id { company, number: 1 }
+  id = Id { company, name: "1" }
   customer = Customer { id, habit: :shrinking, history: two_months(large, april, [(16, small)]) }
   expect Outcome.of(customer, common) == Outcome { id, habit: :shrinking, before, after: 50.00 }
 }
@@ -22,8 +22,8 @@ test "each customer appears once, with what their own company's Python billed" {
   group = outcomes(company, 7, 30, common)
   expect group.size == 30
   for index, outcome in group {
-    expect outcome.id == Id { company, number: index + 1 }
-    history = customers.made_up(7, outcome.id).history
+    expect outcome.id == Id { company, name: "{index + 1}" }
+    history = customers.made_up(7, company, index + 1).history
     old_bills = if company == :alder {
       OldBilling.alder(history)
     } else {
@@ -40,8 +40,8 @@ expect Tally.of(sample_group())
   == Tally { more: 3, same: 1, less: 1, before: 43, after: 44.01, extra: 4.01, saved: 3 }
 
 test "the largest increases come first, and nobody else is listed" {
-  expect largest_increases(sample_group(), 9).map(outcome => outcome.id.number) == [4, 5, 1]
-  expect largest_increases(sample_group(), 1).map(outcome => outcome.id.number) == [4]
+  expect largest_increases(sample_group(), 9).map(outcome => outcome.id.name) == ["4", "5", "1"]
+  expect largest_increases(sample_group(), 1).map(outcome => outcome.id.name) == ["4"]
   expect largest_increases(sample_group(), 0).is_empty()
 }
 

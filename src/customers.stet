@@ -46,30 +46,34 @@ pub table Habit | description: Str             | share: F64 {
 }
 
 pub type Number = Int where it >= 1
-pub data Id { company: Company, number: Number }
+
+// A made-up customer's name is their number.
+pub data Id { company: Company, name: Text }
 pub data Customer { id: Id, habit: Habit, history: History }
 
 pub Id is Shown, FromText {
-  fn text(self) -> Text { "{@company.name}-{@number}" }
+  fn text(self) -> Text { "{@company.name}-{@name}" }
 
   fn read(text: Str) -> Id? {
-    (name, digits) = text.cut('-')
-    number = try (try digits).parse_digits(10)
-    Id { company: try Company.from_name(name), number: try Number.of(number) }
+    (company, some(name)) = text.cut('-') else return none
+    Id { company: try Company.from_name(company), name }
   }
 }
 
+// Returns none if no made-up customer could have this id.
+pub fn Id.number(self) -> Number? { Number.of(try @name.parse_digits(10)) }
+
 // A customer depends only on the seed and the id, so it's the same however many others there are.
-pub fn made_up(seed: Int, id: Id) -> Customer {
-  claim result.id == id
+pub fn made_up(seed: Int, company: Company, number: Number) -> Customer {
+  claim result.id == Id { company, name: "{number}" }
 
   // Only 64 bits of a generator's seed count, and the company takes one, so the seed's sign goes
   // with the customer's number.
-  index = if seed < 0 { -id.number } else { id.number }
-  var rng = random.stream(i128(seed) * Company.all.size + Int(id.company), index)
+  index = if seed < 0 { -number } else { number }
+  var rng = random.stream(i128(seed) * Company.all.size + Int(company), index)
   chosen = rng.weighted(Habit.all.map(habit => habit.share)) else panic("the shares are positive")
   habit = Habit.all[chosen]
-  plans = plans_of(id.company)
+  plans = plans_of(company)
 
   // Starting between the ends leaves room for a first change in either direction.
   var level = rng.between(1, plans.size - 2)
@@ -88,6 +92,7 @@ pub fn made_up(seed: Int, id: Id) -> Customer {
     months.push(Month { period, requests })
   }
 
+  id = Id { company, name: "{number}" }
   Customer { id, habit, history: History { first_plan, months } }
 }
 

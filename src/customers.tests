@@ -1,15 +1,22 @@
 expect Company.all.all(company => plans_of(company).map(plan => plan.price).is_sorted())
 expect Habit.all.sum(habit => habit.share) == 100
-expect "{Id { company: :birch, number: 7 }}" == "birch-7"
-expect ["", "alder", "alder-", "alder-0", "alder--1", "cedar-1"].all(text => Id.read(text) is none)
+expect "{Id { company: :birch, name: "7" }}" == "birch-7"
+
+expect ["", "alder", "alder-", "alder-0", "alder--1", "cedar-1"].all(
+  text => Id.read(text)?.number() is none
+)
+
+expect Id.read("alder-AC-7") == Id { company: :alder, name: "AC-7" }
+expect Id.read("alder-007")?.number() == 7
 
 test "an id reads back" (id: Id) { expect Id.read("{id}") == id }
 
 test "any customer has a whole year, and only a steady one never asks for another plan" (
   seed: Int,
-  id: Id,
+  company: Company,
+  number: Number,
 ) {
-  customer = made_up(seed, id)
+  customer = made_up(seed, company, number)
   months = customer.history.months
   requests = months.flat_map(month => month.requests)
 
@@ -19,8 +26,8 @@ test "any customer has a whole year, and only a steady one never asks for anothe
 }
 
 test "each company has its own customers, with every habit" {
-  alder = List.filled_by(100, index => made_up(1, Id { company: :alder, number: index + 1 }))
-  birch = List.filled_by(100, index => made_up(1, Id { company: :birch, number: index + 1 }))
+  alder = List.filled_by(100, index => made_up(1, :alder, index + 1))
+  birch = List.filled_by(100, index => made_up(1, :birch, index + 1))
 
   expect alder.map(customer => customer.history) != birch.map(customer => customer.history)
   expect Habit.all.all(
@@ -29,14 +36,13 @@ test "each company has its own customers, with every habit" {
 }
 
 test "the seed decides the history" {
-  id = Id { company: :alder, number: 1 }
-  expect made_up(1, id) == made_up(1, id)
-  expect made_up(1, id) != made_up(2, id)
+  expect made_up(1, :alder, 1) == made_up(1, :alder, 1)
+  expect made_up(1, :alder, 1) != made_up(2, :alder, 1)
 }
 
 // One customer may have the same history under two seeds by chance, but not twenty of them.
 fn first_customers(seed: Int, company: Company) -> List<Customer> {
-  List.filled_by(20, index => made_up(seed, Id { company, number: index + 1 }))
+  List.filled_by(20, index => made_up(seed, company, index + 1))
 }
 
 test "the seed -1 doesn't make up the largest seed's customers" {
@@ -52,8 +58,12 @@ test "every bit of the seed counts" (seed: Int, company: Company) {
 }
 
 // The report's rows are labeled by habit. One who has run out of plans asks for the same one again.
-test "each month's requests are what the customer's habit says" (seed: Int, id: Id) {
-  customer = made_up(seed, id)
+test "each month's requests are what the customer's habit says" (
+  seed: Int,
+  company: Company,
+  number: Number,
+) {
+  customer = made_up(seed, company, number)
   var held = customer.history.first_plan
   for month in customer.history.months {
     final = month.requests.last() else continue

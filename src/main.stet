@@ -25,7 +25,8 @@ data Options {
   downgrades: Timing = policy.common.downgrades,  // when a downgrade takes effect
   rounding: Rounding = policy.common.rounding,  // what to round to a whole cent
 }
-  where if show is some(id) { id.number <= customers } else { true },
+  where if show is some(id) { id.number() is not none } else { true }, "--show isn't valid",
+    if show?.number() is some(number) { number <= customers } else { true },
     "--show names a customer beyond --customers"
 
 Options is cli.Cli {
@@ -62,7 +63,8 @@ fn run(options: Options) -> Text {
   // The customers and the policy are the ones that the options chose.
   claim before report.statement(customer, settings) {
     options.show is some(id)
-      and customer == customers.made_up(options.seed, id)
+      and id.number() is some(number)
+      and customer == customers.made_up(options.seed, id.company, number)
       and options.has_chosen(settings)
   }
 
@@ -88,7 +90,8 @@ fn run(options: Options) -> Text {
   ]
 
   if options.show is some(id) {
-    sections.push(report.statement(customers.made_up(options.seed, id), proposed))
+    number = id.number() else panic("the options were checked")
+    sections.push(report.statement(customers.made_up(options.seed, id.company, number), proposed))
   } else {
     for company in Company.all {
       outcomes = comparison.outcomes(company, options.seed, options.customers, proposed)

@@ -61,7 +61,7 @@ test "the comparison is of the seed's customers, under the policy in its heading
   for word in "{trial_options} --top 1".words() { Env.arguments.push(word) }
   sections = Company.all.map(company => {
     outcomes = List.filled_by(20, index => {
-      customer = customers.made_up(7, Id { company, number: index + 1 })
+      customer = customers.made_up(7, company, index + 1)
       comparison.Outcome {
         id: customer.id,
         habit: customer.habit,
@@ -88,11 +88,10 @@ test "five increases are listed by default" {
 
 test "--show is of the seed's customer, under the policy in its heading" {
   for word in "{trial_options} --show alder-2".words() { Env.arguments.push(word) }
-  id = Id { company: :alder, number: 2 }
-  statement = report.statement(customers.made_up(7, id), trial)
+  statement = report.statement(customers.made_up(7, :alder, 2), trial)
 
-  expect statement != report.statement(customers.made_up(1, id), trial)
-  expect statement != report.statement(customers.made_up(7, id), policy.common)
+  expect statement != report.statement(customers.made_up(1, :alder, 2), trial)
+  expect statement != report.statement(customers.made_up(7, :alder, 2), policy.common)
   expect main() == 0 and Stdout.out == "{trial_heading}\n{statement}"
 }
 
@@ -111,8 +110,15 @@ test "--show prints one customer in place of the comparison" {
 }
 
 test "--show refuses a customer who doesn't exist" {
-  Env.arguments = ["--customers", "5", "--show", each("birch-6", "cedar-1")]
+  (id, problem) = each(
+    ("birch-6", "names a customer beyond --customers"),
+    ("cedar-1", "isn't valid"),
+    ("alder-0", "isn't valid"),
+    ("alder-x", "isn't valid"),
+  )
+  Env.arguments = ["--customers", "5", "--show", id]
   expect main() == 2 and Stdout.out == ""
+  expect Log.lines == ["prorate: --show {problem} (see --help)"]
 }
 
 test "a mismatch stops the command" {
@@ -136,7 +142,7 @@ WrongAbout is OldBilling {
 
 test "a cent of difference on either company's last customer stops the command" {
   (company, extra): (Company, Str) = each((:alder, ""), (:birch, "--show alder-1"))
-  history = customers.made_up(7, Id { company, number: 4 }).history
+  history = customers.made_up(7, company, 4).history
   for word in "--customers 4 --seed 7 {extra}".words() { Env.arguments.push(word) }
   with OldBilling = WrongAbout { history } { expect main() == 1 and Stdout.out == "" }
   expect Stderr.bytes.contains("Birch's setting doesn't match")

@@ -7,7 +7,7 @@ expect amounts(10, 2.50) == ["$10.00", "$2.50", "-$7.50"]
 expect amounts(0, 0) == ["$0.00", "$0.00", "$0.00"]
 
 fn paying(number: customers.Number, habit: Habit, before: Usd, after: Usd) -> Outcome {
-  Outcome { id: Id { company: :birch, number }, habit, before, after }
+  Outcome { id: Id { company: :birch, name: "{number}" }, habit, before, after }
 }
 
 test "a company's section shows who pays more, by habit and by name" {
@@ -51,7 +51,7 @@ test "there's no list of increases if nobody pays more" {
 
 test "a statement shows each month, and which plan each day was on" {
   history = two_months(medium, april, [(1, large), (16, small)])
-  customer = Customer { id: Id { company: :alder, number: 3 }, habit: :borrowing, history }
+  customer = Customer { id: Id { company: :alder, name: "3" }, habit: :borrowing, history }
   expect statement(customer, policy.common) == """
     alder-3 upgrades for a few days, and starts on Medium ($20.00).
     Old rules: thirty-day months, each credit and charge rounded,
@@ -72,11 +72,12 @@ test "a statement shows each month, and which plan each day was on" {
 
 test "a statement's bills and plans are the model's, under any policy" (
   seed: Int,
-  id: Id,
+  company: Company,
+  number: customers.Number,
   proposed: Policy,
 ) {
-  customer = customers.made_up(seed, id)
-  before = model.bills(customer.history, id.company.settings)
+  customer = customers.made_up(seed, company, number)
+  before = model.bills(customer.history, company.settings)
   after = model.bills(customer.history, proposed)
   lines = statement(customer, proposed).lines().map(line => line.words().list().join(" "))
 
