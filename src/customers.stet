@@ -34,11 +34,14 @@ table plans_of(company: Company) -> [Plan] {
   :birch => birch_plans
 }
 
-// `share` is the percentage of customers who have the habit.
+// `share` is the percentage of made-up customers who have the habit. Only real ones have those
+// whose share is 0.
 pub table Habit | description: Str             | share: F64 {
   steady        | "never changes plan"         | 25
+  same_price    | "never changes price"        | 0
   growing       | "upgrades"                   | 20
   shrinking     | "downgrades"                 | 15
+  both_ways     | "upgrades and downgrades"    | 0
   borrowing     | "upgrades for a few days"    | 10
   slipping      | "undoes an upgrade that day" | 10
   wavering      | "undoes a downgrade later"   | 10
@@ -113,6 +116,7 @@ fn act(habit: Habit, plans: [Plan], days: Int, edit level: Int, edit rng: Rng) -
     :slipping => [(day, dearer), (day, level)]
     :wavering => [(early_day, cheaper), (later_day, level)]
     :last_minute => [(days - rng.below(3), if rng.chance(0.5) { dearer } else { cheaper })]
+    :same_price | :both_ways => panic("a habit with no share is never chosen")
   }
 
   if moves.last() is some((_, final)) { level = final }

@@ -25,14 +25,14 @@ test "any customer has a whole year, and only a steady one never asks for anothe
     == (customer.habit != :steady)
 }
 
-test "each company has its own customers, with every habit" {
+test "each company has its own customers, with every habit that has a share" {
   alder = List.filled_by(100, index => made_up(1, :alder, index + 1))
   birch = List.filled_by(100, index => made_up(1, :birch, index + 1))
 
   expect alder.map(customer => customer.history) != birch.map(customer => customer.history)
-  expect Habit.all.all(
-    habit => (alder.any(c => c.habit == habit) and birch.any(c => c.habit == habit))
-  )
+  expect Habit.all
+    .filter(habit => habit is not :same_price | :both_ways)
+    .all(habit => (alder.any(c => c.habit == habit) and birch.any(c => c.habit == habit)))
 }
 
 test "the seed decides the history" {
@@ -71,7 +71,7 @@ test "each month's requests are what the customer's habit says" (
     is_single = month.requests.size == 1
     goes_back = month.requests.size == 2 and final.plan == held
     expect match customer.habit {
-      :steady => false
+      :steady | :same_price | :both_ways => false
       :growing => is_single and first.plan.price >= held.price
       :shrinking => is_single and first.plan.price <= held.price
       :borrowing => goes_back and first.plan.price > held.price and first.day < final.day

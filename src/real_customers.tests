@@ -1,0 +1,152 @@
+import ./samples { large, medium, small }
+
+fn row(name: Str, date: Str, plan: Plan) -> Row {
+  Row { id: Id { company: :alder, name }, date: time.Date.read(date) else panic("a date"), plan }
+}
+
+// Returns the one customer who has these rows.
+fn only(rows: [(Str, Plan)]) -> Customer {
+  [found] = billed(rows.map(((date, plan)) => row("1", date, plan)), :alder, 2026)
+    else panic("one customer")
+  found
+}
+
+fn story(rows: [(Str, Plan)]) -> Text {
+  history = only(rows).history
+  var text = history.first_plan.name
+  for month in history.months {
+    for request in month.requests { text.add(", {month.date_of(request)} {request.plan.name}") }
+  }
+
+  text
+}
+
+test "a customer opens on their last row before the year" {
+  expect story([("2025-12-31", large), ("2025-12-31", small), ("0000-01-01", medium)]) == "Small"
+  expect story([("2026-01-01", large), ("2025-01-01", small)]) == "Small, 2026-01-01 Large"
+}
+
+test "failing that, they open on their first row if it's dated January 1" {
+  expect story([("2026-01-01", large), ("2026-01-01", small)]) == "Large, 2026-01-01 Small"
+  expect story([("2026-01-02", large)]) == "No plan, 2026-01-02 Large"
+  expect story([("2026-02-01", large)]) == "No plan, 2026-02-01 Large"
+}
+
+test "later years have no effect, and someone with only those is left out" {
+  expect story([("2027-01-01", large), ("2026-12-31", small)]) == "No plan, 2026-12-31 Small"
+  expect billed([row("1", each("2027-01-01", "9999-12-31"), small)], :alder, 2026).is_empty()
+}
+
+test "a habit compares each request with the price that was wanted before it" {
+  twin = Plan { name: "Twin", price: small.price }
+  expect only([("2024-05-01", large), ("2025-05-01", small), ("2026-05-01", twin)]).habit
+    == :same_price
+  expect only([("2026-01-01", small)]).habit == :same_price
+  expect only([("2026-01-02", small)]).habit == :growing
+  expect only([("2026-01-01", large), ("2026-01-01", small)]).habit == :shrinking
+
+  // Medium is cheaper than the plan in force, but dearer than the one that's waiting.
+  expect only([("2025-05-01", large), ("2026-05-01", small), ("2026-05-02", medium)]).habit
+    == :both_ways
+}
+
+test "customers come in the byte order of their ids" {
+  rows = ["é", "a", "C9", "C10", "7", "007", "C1"].map(name => row(name, "2026-01-01", small))
+  expect billed(rows, :alder, 2026).map(found => found.id.name)
+    == ["007", "7", "C1", "C10", "C9", "a", "é"]
+}
+
+// There are few names and dates, so that generated rows often share them.
+const names = ["10", "9", "a"]
+
+const dates = [
+  "2025-01-01", "2025-12-31", "2026-01-01", "2026-01-02", "2026-02-01", "2026-02-28", "2026-12-31",
+  "2027-01-01",
+]
+
+type NameIndex = Int where 0 <= it < 3
+type DateIndex = Int where 0 <= it < 8
+type Dollars = Int where 0 <= it < 3
+data RowSketch { company: Company, name: NameIndex, date: DateIndex, price: Dollars }
+
+// Each row's plan has a name of its own, so no row can pass for another.
+fn sketched(sketches: [RowSketch]) -> List<Row> {
+  List.filled_by(sketches.size, index => {
+    sketch = sketches[index]
+    plan = Plan { name: "Plan {index}", price: history.Usd.units(100 * sketch.price) }
+    id = Id { company: sketch.company, name: names[sketch.name] }
+    Row { ..row("", dates[sketch.date], plan), id }
+  })
+}
+
+// A plain version for 2026, which looks through the whole file for each date in turn.
+fn modeled(rows: [Row], id: Id) -> Customer? {
+  var wanted: Plan? = none, first_plan = Plan { name: "No plan", price: 0 }
+  var requests = List.filled(12, List<Request>()), moves = List<history.Usd>()
+  for date in dates.filter(date => date < "2027") {
+    for own in rows.filter(own => (own.id == id and "{own.date}" == date)) {
+      if date < "2026" or (wanted is none and date == "2026-01-01") {
+        first_plan = own.plan
+      } else {
+        requests[own.date.month - 1].push(Request { day: own.date.day, plan: own.plan })
+        moves.push(own.plan.price - (wanted?.price else 0))
+      }
+
+      wanted = own.plan
+    }
+  }
+
+  if wanted is none { return none }
+  habit: Habit = if moves.all(move => move == 0) {
+    :same_price
+  } else if moves.all(move => move >= 0) {
+    :growing
+  } else if moves.all(move => move <= 0) {
+    :shrinking
+  } else {
+    :both_ways
+  }
+
+  months = List.filled_by(12, index => {
+    Month { period: time.YearMonth { year: 2026, month: index + 1 }, requests: requests[index] }
+  })
+
+  Customer { id, habit, history: History { first_plan, months } }
+}
+
+test "the customers are the plain version's" (sketches: List<RowSketch>, company: Company) {
+  rows = sketched(sketches)
+  expect billed(rows, company, 2026)
+    == names.filter_map(name => modeled(rows, Id { company, name }))
+}
+
+test "the order of the rows matters only within a customer's date" (
+  sketches: List<RowSketch>,
+  company: Company,
+  swaps: List<Size>,
+) {
+  rows = sketched(sketches)
+  if rows.size < 2 { return }
+
+  var shuffled = copy rows
+  for swap in swaps {
+    at = swap % (rows.size - 1)
+    if (shuffled[at].id, shuffled[at].date) != (shuffled[at + 1].id, shuffled[at + 1].date) {
+      shuffled.swap(at, at + 1)
+    }
+  }
+
+  expect billed(shuffled, company, 2026) == billed(rows, company, 2026)
+}
+
+// A sort that isn't stable may still seem so on a short list.
+test "many rows of two dates keep their order" {
+  rows = List.filled_by(500, index => {
+    row("1", if index % 2 == 0 { "2026-02-28" } else { "2026-02-01" }, Plan {
+      name: "{index}",
+      price: 1,
+    })
+  })
+
+  expect billed(rows, :alder, 2026) == [modeled(rows, rows[0].id) else panic("they have rows")]
+}
