@@ -1,14 +1,19 @@
 // Tests each compatibility setting against the old function that it replaces.
+import glue
 import ./billing
 import ./company { Company }
-import ./customers { Number }
 import ./edge_cases
 import ./history { History, Usd }
 import ./old_billing { OldBilling }
 import ./policy { Policy }
+import ./roster { Roster }
 
 // This has all that's needed to reproduce the difference.
 pub data Mismatch { company: Company, history: History, old_bills: List<Usd>, new_bills: List<Usd> }
+
+// A real customer's history failed the check. This says only which old function differed, or that
+// one raised an error.
+pub type Withheld = mismatch(Company) | error
 
 // Both old functions have been run on this history, and each billed what its setting does.
 pub spec fn has_agreed_on(history: History) -> Bool {
@@ -24,8 +29,8 @@ spec fn are_billed(history: History, settings: Policy, amounts: [Usd]) -> Bool {
   if billing.bills(history, settings) returns new_bills { new_bills == amounts }
 }
 
-spec fn has_agreed_for(seed: Int, company: Company, number: Number) -> Bool {
-  if customers.made_up(seed, company, number) returns customer { has_agreed_on(customer.history) }
+spec fn has_agreed_for(roster: Roster, company: Company, index: Int) -> Bool {
+  if roster.customer(company, index) returns customer { has_agreed_on(customer.history) }
 }
 
 // Each old function has been run this many times.
@@ -35,14 +40,14 @@ spec fn was_asked(times: Int) -> Bool {
 
 // Tries both settings on the edge cases and on both companies' customers, and fails at the first
 // difference. Returns the number of histories that each setting was tried on.
-pub fn check_all(seed: Int, customer_count: Size) -> Int {
+pub fn check_all(roster: Roster) -> Int {
   claim if succeeds {
     every history in edge_cases.histories() { has_agreed_on(history) }
   }
 
   claim if succeeds {
     every company: Company {
-      every index in 0..customer_count { has_agreed_for(seed, company, index + 1) }
+      every index in 0..roster.count(company) { has_agreed_for(roster, company, index) }
     }
   }
 
@@ -59,24 +64,40 @@ pub fn check_all(seed: Int, customer_count: Size) -> Int {
 
   for done, company in Company.all {
     invariant every earlier in Company.all[..done] {
-      every index in 0..customer_count { has_agreed_for(seed, earlier, index + 1) }
+      every index in 0..roster.count(earlier) { has_agreed_for(roster, earlier, index) }
     }
 
-    check_customers(company, seed, customer_count)
-    tested += customer_count
+    check_customers(company, roster)
+    tested += roster.count(company)
   }
 
   tested
 }
 
-fn check_customers(company: Company, seed: Int, customer_count: Size) {
+fn check_customers(company: Company, roster: Roster) {
   claim if succeeds {
-    every index in 0..customer_count { has_agreed_for(seed, company, index + 1) }
+    every index in 0..roster.count(company) { has_agreed_for(roster, company, index) }
   }
 
-  claim if succeeds { was_asked(customer_count) }
+  claim if succeeds { was_asked(roster.count(company)) }
 
-  for index in 0..customer_count { check(customers.made_up(seed, company, index + 1).history) }
+  for index in 0..roster.count(company) {
+    history = roster.customer(company, index).history
+    match roster {
+      :made_up(_, _) => check(history)
+      :real(_) => check_privately(history)
+    }
+  }
+}
+
+// A mismatch holds the history, and an error's message may quote it, so neither is passed on.
+fn check_privately(history: History) {
+  check(history) catch e {
+    match e {
+      Mismatch(mismatch) => fail Withheld.mismatch(mismatch.company)
+      glue.LibraryError(_) => fail Withheld.error
+    }
+  }
 }
 
 fn check(history: History) {
@@ -105,4 +126,13 @@ pub fn Mismatch.explanation(self) -> Text {
   lines.push("The old function billed {@old_bills}")
   lines.push("The new setting billed  {@new_bills}")
   lines.join("\n")
+}
+
+pub fn Withheld.explanation(self) -> Text {
+  problem: Text = match self {
+    :mismatch(company) => "{company.title}'s setting doesn't match its old function"
+    :error => "an old function failed"
+  }
+
+  "{problem} on a history from the file, which is withheld"
 }

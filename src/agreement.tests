@@ -1,8 +1,9 @@
-import ./samples { april, large, small, two_months }
+import ./samples { april, exported, large, small, two_months }
+import ./customers
 
 // The four months have 15, 21, 28 and 36 pairs of days, and there are 64 choices of plans for each.
 test "both settings agree with Python on the edge cases and the made-up customers" {
-  expect check_all(1, 50) == 100 * 64 + 2 * 50
+  expect check_all(:made_up(1, 50)) == 100 * 64 + 2 * 50
 }
 
 test "Python is asked about the edge cases, and then about each customer that the seed makes" {
@@ -11,7 +12,7 @@ test "Python is asked about the edge cases, and then about each customer that th
     for number in 1..=3 { expected.push(customers.made_up(7, company, number).history) }
   }
 
-  expect check_all(7, 3) == expected.size
+  expect check_all(:made_up(7, 3)) == expected.size
   expect OldBilling.alder.calls.map(call => call.args.history) == expected
   expect OldBilling.birch.calls.map(call => call.args.history) == expected
 }
@@ -43,4 +44,25 @@ test "a mismatch is explained in full" {
     The old function billed [35.01, 40.00]
     The new setting billed  [35.00, 40.00]
     """
+}
+
+const three_customers = """
+  birch,1,2026-03-09,Solo,3.49
+  alder,2,2026-01-01,Pro,40
+  alder,1,2025-01-01,Basic,10
+  """
+
+test "Python is asked about each real customer, after the edge cases" {
+  roster = exported(three_customers)
+  real = [roster.customer(:alder, 0), roster.customer(:alder, 1), roster.customer(:birch, 0)]
+  expected = edge_cases.histories() + real.map(customer => customer.history)
+
+  expect check_all(roster) == expected.size
+  expect OldBilling.alder.calls.map(call => call.args.history) == expected
+  expect OldBilling.birch.calls.map(call => call.args.history) == expected
+}
+
+test "a mismatch names the setting, and nothing of a real customer" {
+  OldBilling.alder.answer_next([0.01])
+  expect check_customers(:birch, exported(three_customers)) fails Withheld.mismatch(:alder)
 }

@@ -4,6 +4,7 @@ import ./company { Company }
 import ./customers { Customer, Habit, Id }
 import ./history { Usd }
 import ./policy { Policy }
+import ./roster { Roster }
 
 // What one customer pays in the year, under their company's old rules and under the new policy.
 pub data Outcome { id: Id, habit: Habit, before: Usd, after: Usd }
@@ -31,21 +32,19 @@ pub fn Outcome.change(self) -> Usd {
   @after - @before
 }
 
-pub fn outcomes(
-  company: Company,
-  seed: Int,
-  customer_count: Size,
-  proposed: Policy,
-) -> List<Outcome> {
+pub fn outcomes(company: Company, roster: Roster, proposed: Policy) -> List<Outcome> {
   // Each of the company's customers is there once, with their own bills.
-  claim result.size == customer_count
+  claim result.size == roster.count(company)
   claim every index, outcome in result {
-    outcome.id == Id { company, name: "{index + 1}" }
-      and outcome == Outcome.of(customers.made_up(seed, company, index + 1), proposed)
+    outcome == Outcome.of(roster.customer(company, index), proposed)
   }
 
-  List.filled_by(customer_count, index => {
-    Outcome.of(customers.made_up(seed, company, index + 1), proposed)
+  claim if roster is :made_up(_, _) {
+    every index, outcome in result { outcome.id == Id { company, name: "{index + 1}" } }
+  }
+
+  List.filled_by(roster.count(company), index => {
+    Outcome.of(roster.customer(company, index), proposed)
   })
 }
 

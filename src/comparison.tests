@@ -19,7 +19,7 @@ test "a downgrade costs an Alder customer more, and a Birch customer the same" {
 
 test "each customer appears once, with what their own company's Python billed" {
   company = each(Company.all)
-  group = outcomes(company, 7, 30, common)
+  group = outcomes(company, :made_up(7, 30), common)
   expect group.size == 30
   for index, outcome in group {
     expect outcome.id == Id { company, name: "{index + 1}" }
@@ -46,6 +46,6 @@ test "the largest increases come first, and nobody else is listed" {
 }
 
 test "on each side, some pay more, some the same and some less" {
-  tally = Tally.of(outcomes(each(Company.all), 1, 200, common))
+  tally = Tally.of(outcomes(each(Company.all), :made_up(1, 200), common))
   expect tally.more > 0 and tally.same > 0 and tally.less > 0
 }

@@ -9,6 +9,7 @@ import ./comparison
 import ./customers { Id }
 import ./policy { DayCount, Policy, Rounding, Timing }
 import ./report
+import ./roster { Roster }
 
 // Nobody is compared or shown until both settings have matched Python on their own history.
 claim before comparison.Outcome.of(customer, _) { agreement.has_agreed_on(customer.history) }
@@ -54,9 +55,7 @@ spec fn Options.has_chosen(self, settings: Policy) -> Bool {
 fn run(options: Options) -> Text {
   // The comparison takes the old bills from the compatibility settings, so it means nothing unless
   // they agree with Python on these same customers.
-  claim before comparison.outcomes(_, seed, count, _) {
-    agreement.check_all(seed, count) returned _
-  }
+  claim before comparison.outcomes(_, compared, _) { agreement.check_all(compared) returned _ }
 
   claim before report.statement(_, _) { agreement.check_all returned _ }
 
@@ -68,8 +67,8 @@ fn run(options: Options) -> Text {
       and options.has_chosen(settings)
   }
 
-  claim before comparison.outcomes(_, seed, count, settings) {
-    seed == options.seed and count == options.customers and options.has_chosen(settings)
+  claim before comparison.outcomes(_, compared, settings) {
+    compared == :made_up(options.seed, options.customers) and options.has_chosen(settings)
   }
 
   // Each company gets a section, which is made from all of its own outcomes.
@@ -81,7 +80,8 @@ fn run(options: Options) -> Text {
     top == options.top and comparison.outcomes(company: company) returned outcomes
   }
 
-  tested = agreement.check_all(options.seed, options.customers)
+  roster = Roster.made_up(options.seed, options.customers)
+  tested = agreement.check_all(roster)
   proposed = options.proposed()
   title = if proposed == policy.common { "Common policy" } else { "Trial policy" }
   var sections: List<Text> = [
@@ -90,11 +90,11 @@ fn run(options: Options) -> Text {
   ]
 
   if options.show is some(id) {
-    number = id.number() else panic("the options were checked")
-    sections.push(report.statement(customers.made_up(options.seed, id.company, number), proposed))
+    index = roster.find(id) else panic("the options were checked")
+    sections.push(report.statement(roster.customer(id.company, index), proposed))
   } else {
     for company in Company.all {
-      outcomes = comparison.outcomes(company, options.seed, options.customers, proposed)
+      outcomes = comparison.outcomes(company, roster, proposed)
       sections.push(report.side(company, outcomes, options.top))
     }
   }
@@ -107,6 +107,7 @@ fn main() -> u8 {
   output = run(options) catch e {
     io.print_error(match e {
       agreement.Mismatch(mismatch) => "prorate: {mismatch.explanation()}"
+      agreement.Withheld(withheld) => "prorate: {withheld.explanation()}"
       glue.LibraryError(error) => "prorate: an old function failed: {error.message}"
     })
 

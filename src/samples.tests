@@ -1,7 +1,9 @@
 // Plans and histories that several modules' tests use.
 import time
+import ./export
 import ./history { History, Month, Plan, Price, Request, days_in }
 import ./policy { DayCount, Policy, Rounding, Timing }
+import ./roster { Roster }
 
 pub const small = Plan { name: "Small", price: 10.00 }
 pub const medium = Plan { name: "Medium", price: 20.00 }
@@ -35,6 +37,11 @@ pub fn month_with(period: time.YearMonth, requests: [(Int, Plan)]) -> Month {
 pub fn two_months(first_plan: Plan, period: time.YearMonth, requests: [(Int, Plan)]) -> History {
   next = period.plus_months(1) else panic("a sample is far from the calendar's end")
   History { first_plan, months: [month_with(period, requests), Month { period: next }] }
+}
+
+// The customers that these lines of an export bill in 2026.
+pub fn exported(lines: Str) -> Roster {
+  Roster.of_export(export.read("company,customer,date,plan,price\n{lines}"), 2026)
 }
 
 // A generated history, as plain values. It has only four plans, so that requests often go back to

@@ -1,0 +1,63 @@
+// The customers that a run is about, whether they're made up or real.
+import time
+import ./company { Company }
+import ./customers { Customer, Id }
+import ./export { Row }
+import ./real_customers
+
+// Made-up customers are made again whenever they're needed, so they take no memory.
+pub type Roster = made_up(seed: Int, count: Size) | real(BilledYear)
+
+pub data BilledYear {
+  year: time.Year,
+  alder: List<Customer>,
+  birch: List<Customer>,
+  rows_read: Int,
+  rows_later: Int,
+}
+
+pub fn Roster.of_export(rows: [Row], year: time.Year) -> Roster {
+  :real(BilledYear {
+    year,
+    alder: real_customers.billed(rows, :alder, year),
+    birch: real_customers.billed(rows, :birch, year),
+    rows_read: rows.size,
+    rows_later: rows.count(row => row.date.year > year),
+  })
+}
+
+fn BilledYear.side(self, company: Company) -> [Customer] {
+  match company {
+    :alder => @alder
+    :birch => @birch
+  }
+}
+
+pub fn Roster.count(self, company: Company) -> Size {
+  match self {
+    :made_up(_, count) => count
+    :real(billed) => billed.side(company).size
+  }
+}
+
+// A company's customers are in the order in which equal increases are listed.
+pub fn Roster.customer(self, company: Company, index: Int) -> Customer {
+  require 0 <= index < @count(company)
+
+  match self {
+    :made_up(seed, _) => customers.made_up(seed, company, index + 1)
+    :real(billed) => billed.side(company)[index]
+  }
+}
+
+// Returns the customer's index within their company, or none if they aren't billed.
+pub fn Roster.find(self, id: Id) -> Int? {
+  match self {
+    :made_up(_, count) => if id.number() is some(number) and number <= count {
+      number - 1
+    } else {
+      none
+    }
+    :real(billed) => billed.side(id.company).find_where(customer => customer.id == id)
+  }
+}
