@@ -76,7 +76,7 @@ fn run(options: Options) -> Text {
     every company: Company { report.side(company: company) returned _ }
   }
 
-  claim before report.side(company, outcomes, top) {
+  claim before report.side(company, _, outcomes, top) {
     top == options.top and comparison.outcomes(company: company) returned outcomes
   }
 
@@ -84,10 +84,7 @@ fn run(options: Options) -> Text {
   tested = agreement.check_all(roster)
   proposed = options.proposed()
   title = if proposed == policy.common { "Common policy" } else { "Trial policy" }
-  var sections: List<Text> = [
-    "Both settings match their old Python functions to the cent on {tested.with_commas()} histories.\n",
-    report.rules(title, proposed),
-  ]
+  var sections: List<Text> = [report.preamble(tested, roster), report.rules(title, proposed)]
 
   if options.show is some(id) {
     index = roster.find(id) else panic("the options were checked")
@@ -95,7 +92,7 @@ fn run(options: Options) -> Text {
   } else {
     for company in Company.all {
       outcomes = comparison.outcomes(company, roster, proposed)
-      sections.push(report.side(company, outcomes, options.top))
+      sections.push(report.side(company, roster.year(), outcomes, options.top))
     }
   }
 

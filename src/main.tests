@@ -70,7 +70,7 @@ test "the comparison is of the seed's customers, under the policy in its heading
       }
     })
 
-    report.side(company, outcomes, 1)
+    report.side(company, 2026, outcomes, 1)
   })
 
   expect main() == 0 and Stdout.out == "{trial_heading}\n{sections.join("\n")}"

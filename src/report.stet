@@ -1,4 +1,6 @@
 // Lays out the comparison as text.
+import printf
+import time
 import unicode
 import ./billing { Invoice }
 import ./company { Company }
@@ -6,14 +8,28 @@ import ./comparison { Outcome, Tally }
 import ./customers { Customer, Habit }
 import ./history { Month, Usd }
 import ./policy { Policy }
+import ./roster { Roster }
+
+// Says how many histories were tested, and how many rows a file had.
+pub fn preamble(tested: Int, roster: Roster) -> Text {
+  var text = "Both settings match their old Python functions to the cent on {tested.with_commas()} histories.\n"
+  if roster is :real(billed) {
+    text.add(
+      "Rows: {billed.rows_read.with_commas()} read, {billed.rows_later.with_commas()} after {billed.year}.\n"
+    )
+  }
+
+  text
+}
 
 // Returns one company's section. It lists up to `top` of the customers who pay more.
-pub fn side(company: Company, outcomes: [Outcome], top: Size) -> Text {
+pub fn side(company: Company, year: time.Year, outcomes: [Outcome], top: Size) -> Text {
   claim before comparison.largest_increases(group, limit) { group == outcomes and limit == top }
 
+  if outcomes.is_empty() { return "{company.title} has no customers in {year}.\n" }
+
   all = Tally.of(outcomes)
-  var text =
-    "{company.title}'s customers in {customers.year}\n{rules("Old rules", company.settings)}\n"
+  var text = "{company.title}'s customers in {year}\n{rules("Old rules", company.settings)}\n"
   text.add(
     "Paying more: {all.more.with_commas()} of {outcomes.size.with_commas()}, by {dollars(all.extra)} in all.\n"
   )
@@ -79,13 +95,13 @@ pub fn statement(customer: Customer, proposed: Policy) -> Text {
   heading =
     "{customer.id} {customer.habit.description}, and starts on {customer.history.first_plan}."
   totals = unicode.format_table(rows, [:left, :right, :right, :right])
-  "{heading}\n{rules("Old rules", settings)}\n{totals}{details}"
+  "{printable(heading)}\n{rules("Old rules", settings)}\n{totals}{details}"
 }
 
 fn working(month: Month, before: Invoice, after: Invoice) -> Text {
   var text = ""
   for request in month.requests {
-    text.add("{month.date_of(request)} asks for {request.plan}\n")
+    text.add("{month.date_of(request)} asks for {printable("{request.plan}")}\n")
   }
 
   text + "  old: {spans(before)}\n  new: {spans(after)}\n"
@@ -94,14 +110,17 @@ fn working(month: Month, before: Invoice, after: Invoice) -> Text {
 // Says which plan is in force on which days, as in "Solo 1-12, Duo 13-31".
 fn spans(invoice: Invoice) -> Text {
   var parts = List<Text>(), last = 0
-  for run in invoice.plans.chunks_by(plan => plan.name) {
+  for run in invoice.plans.chunks_by(plan => plan) {
     first = last + 1
     last += run.size
     parts.push(if first == last { "{run[0].name} {first}" } else { "{run[0].name} {first}-{last}" })
   }
 
-  parts.join(", ")
+  printable(parts.join(", "))
 }
+
+// A name from an export mustn't act on the terminal. `format_table` does the same for its cells.
+fn printable(line: Str) -> Text { printf.replace_control_chars(line) }
 
 // Returns the cells for the columns Old, New and Change.
 fn amounts(before: Usd, after: Usd) -> List<Text> {

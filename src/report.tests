@@ -1,6 +1,7 @@
 import ./customers { Id }
+import ./history { Plan }
 import ./model
-import ./samples { april, large, medium, small, two_months }
+import ./samples { april, exported, large, medium, small, two_months }
 
 expect amounts(1234.50, 1234.51) == ["$1,234.50", "$1,234.51", "+$0.01"]
 expect amounts(10, 2.50) == ["$10.00", "$2.50", "-$7.50"]
@@ -18,7 +19,7 @@ test "a company's section shows who pays more, by habit and by name" {
     paying(4, :shrinking, 40, 42),
   ]
 
-  expect side(:birch, outcomes, 5) == """
+  expect side(:birch, 2026, outcomes, 5) == """
     Birch's customers in 2026
     Old rules: real days, daily rates rounded down,
       upgrades at once, downgrades from the next month.
@@ -46,7 +47,37 @@ test "each habit's customers are in its own row" {
 }
 
 test "there's no list of increases if nobody pays more" {
-  expect not side(:birch, [paying(1, :steady, 20, 20)], 5).contains("Largest increases")
+  expect not side(:birch, 2026, [paying(1, :steady, 20, 20)], 5).contains("Largest increases")
+}
+
+expect side(:birch, 2028, [], 5) == "Birch has no customers in 2028.\n"
+
+test "a file's rows are counted under the histories" {
+  roster = exported("alder,1,2027-01-01,Basic,10\n".repeat(1200) + "alder,1,2026-01-01,Basic,10")
+  expect preamble(6401, roster) == """
+    Both settings match their old Python functions to the cent on 6,401 histories.
+    Rows: 1,201 read, 1,200 after 2026.
+
+    """
+}
+
+test "the same name at another price has its own span" {
+  plans = [small, small, Plan { name: "Small", price: 11 }, small]
+  expect spans(Invoice { plans, total: 0 }) == "Small 1-2, Small 3, Small 4"
+}
+
+test "no name can send an escape to the terminal" {
+  plan = Plan { name: "\u{1b}[2J", price: 30 }
+  id = Id { company: :alder, name: plan.name }
+  customer = Customer {
+    id,
+    habit: :both_ways,
+    history: two_months(plan, april, [(9, small), (16, plan)]),
+  }
+
+  text = statement(customer, policy.common)
+    + side(:alder, 2026, [Outcome.of(customer, policy.common)], 1)
+  expect not text.contains("\u{1b}") and text.count("alder-\u{fffd}[2J") == 2
 }
 
 test "a statement shows each month, and which plan each day was on" {

@@ -33,6 +33,13 @@ fn BilledYear.side(self, company: Company) -> [Customer] {
   }
 }
 
+pub fn Roster.year(self) -> time.Year {
+  match self {
+    :made_up(_, _) => customers.year
+    :real(billed) => billed.year
+  }
+}
+
 pub fn Roster.count(self, company: Company) -> Size {
   match self {
     :made_up(_, count) => count
