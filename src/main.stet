@@ -7,6 +7,7 @@ import ./agreement
 import ./company { Company }
 import ./comparison
 import ./customers { Id }
+import ./export
 import ./policy { DayCount, Policy, Rounding, Timing }
 import ./report
 import ./roster { Roster }
@@ -15,10 +16,16 @@ import ./roster { Roster }
 claim before comparison.Outcome.of(customer, _) { agreement.has_agreed_on(customer.history) }
 claim before report.statement(customer, _) { agreement.has_agreed_on(customer.history) }
 
+const default_year = 2026
+const default_count = 1000
+const default_seed = 1
+
 // Shows who would pay more if two merging companies prorated plan changes in the same way.
 data Options {
-  customers: Count = 1000,  // how many customers to make up for each company
-  seed: Int = 1,  // another seed makes up other customers
+  histories: cli.File?,  // take the customers from this CSV export, in place of making them up
+  year: Year?,  // the year to bill from --histories (2026 by default)
+  customers: Count?,  // how many customers to make up for each company (1000 by default)
+  seed: Int?,  // another seed makes up other customers (1 by default)
   top: Size = 5,  // how many of the largest increases to list for each company
   show: Id?,  // print one customer's bills, such as alder-12, in place of the comparison
   days: DayCount = policy.common.days,  // how to count a month's days
@@ -26,8 +33,11 @@ data Options {
   downgrades: Timing = policy.common.downgrades,  // when a downgrade takes effect
   rounding: Rounding = policy.common.rounding,  // what to round to a whole cent
 }
-  where if show is some(id) { id.number() is not none } else { true }, "--show isn't valid",
-    if show?.number() is some(number) { number <= customers } else { true },
+  where histories is none or seed is none, "--seed can't be used with --histories",
+    histories is none or customers is none, "--customers can't be used with --histories",
+    histories is not none or year is none, "--year needs --histories",
+    histories is not none or show is none or show?.number() is not none, "--show isn't valid",
+    histories is not none or (show?.number() else 0) <= (customers else default_count),
     "--show names a customer beyond --customers"
 
 Options is cli.Cli {
@@ -40,6 +50,19 @@ Options is cli.Cli {
 
 // This spells out the range of a Size, since --help would give both minimums for `Size where …`.
 type Count = Int where 1 <= it <= 1 << 56
+type Year = Int where 1900 <= it <= 9999
+
+// --show names somebody who isn't among the file's customers for that year.
+data NotBilled { year: Int }
+
+fn Options.roster(self) -> Roster {
+  claim if succeeds and @histories is none {
+    result == :made_up(@seed else default_seed, @customers else default_count)
+  }
+
+  file = @histories else return :made_up(@seed else default_seed, @customers else default_count)
+  Roster.of_export(export.read(io.read(file.path())), @year else default_year)
+}
 
 fn Options.proposed(self) -> Policy {
   Policy { days: @days, upgrades: @upgrades, downgrades: @downgrades, rounding: @rounding }
@@ -62,13 +85,14 @@ fn run(options: Options) -> Text {
   // The customers and the policy are the ones that the options chose.
   claim before report.statement(customer, settings) {
     options.show is some(id)
-      and id.number() is some(number)
-      and customer == customers.made_up(options.seed, id.company, number)
+      and any Options.roster(_) returned roster {
+        roster.find(id) is some(index) and customer == roster.customer(id.company, index)
+      }
       and options.has_chosen(settings)
   }
 
   claim before comparison.outcomes(_, compared, settings) {
-    compared == :made_up(options.seed, options.customers) and options.has_chosen(settings)
+    Options.roster(options) returned compared and options.has_chosen(settings)
   }
 
   // Each company gets a section, which is made from all of its own outcomes.
@@ -80,15 +104,18 @@ fn run(options: Options) -> Text {
     top == options.top and comparison.outcomes(company: company) returned outcomes
   }
 
-  roster = Roster.made_up(options.seed, options.customers)
+  roster = options.roster()
+  shown = options.show.map(id => {
+    roster.customer(id.company, roster.find(id) else fail NotBilled { year: roster.year() })
+  })
+
   tested = agreement.check_all(roster)
   proposed = options.proposed()
   title = if proposed == policy.common { "Common policy" } else { "Trial policy" }
   var sections: List<Text> = [report.preamble(tested, roster), report.rules(title, proposed)]
 
-  if options.show is some(id) {
-    index = roster.find(id) else panic("the options were checked")
-    sections.push(report.statement(roster.customer(id.company, index), proposed))
+  if shown is some(customer) {
+    sections.push(report.statement(customer, proposed))
   } else {
     for company in Company.all {
       outcomes = comparison.outcomes(company, roster, proposed)
@@ -102,13 +129,14 @@ fn run(options: Options) -> Text {
 fn main() -> u8 {
   options = cli.read<Options>("prorate") catch e { return cli.report(e) }
   output = run(options) catch e {
-    io.print_error(match e {
-      agreement.Mismatch(mismatch) => "prorate: {mismatch.explanation()}"
-      agreement.Withheld(withheld) => "prorate: {withheld.explanation()}"
-      glue.LibraryError(error) => "prorate: an old function failed: {error.message}"
-    })
-
-    return 1
+    return match e {
+      io.Error(error) => stop(2, ["{error}"])
+      export.Refused(refused) => stop(2, refused.bad_lines.map(bad => "{bad}"))
+      NotBilled(missing) => stop(2, ["--show names somebody who isn't billed in {missing.year}"])
+      agreement.Mismatch(mismatch) => stop(1, [mismatch.explanation()])
+      agreement.Withheld(withheld) => stop(1, [withheld.explanation()])
+      glue.LibraryError(error) => stop(1, ["an old function failed: {error.message}"])
+    }
   }
 
   io.write_stdout(output) catch e {
@@ -116,4 +144,9 @@ fn main() -> u8 {
   }
 
   0
+}
+
+fn stop(exit_code: u8, reasons: [Text]) -> u8 {
+  for reason in reasons { io.print_error("prorate: {reason}") }
+  exit_code
 }

@@ -1,11 +1,12 @@
 // These run main with the real Python functions, unless a test sets an answer.
-import system { FakeEnv, FakeLog, FakeStdout }
+import system { FakeDisk, FakeEnv, FakeLog, FakeStdout }
 import unix { FakeStderr }
 import ./history { History, Usd }
 import ./model
 import ./old_billing { OldBilling }
 
 with Env = FakeEnv.new(),
+  Fs, Disk, FileInfo, FileControl = FakeDisk.new(),
   Log = FakeLog.new(),
   Stderr = FakeStderr.new(),
   Stdout, Console = FakeStdout.new()
@@ -187,10 +188,13 @@ test "a negative --customers is told the real minimum" {
   expect Log.lines == ["prorate: --customers must be at least 1, and not too large (see --help)"]
 }
 
+fn parsed(words: [Text]) -> Options {
+  Env.arguments = words
+  cli.read<Options>("prorate", prints_help: false)
+}
+
 fn help_text() -> Text {
-  _ = cli.parse<Options>("prorate", ["--help"]) catch e {
-    return e.help.map(line => "{line}").join("\n")
-  }
+  _ = parsed(["--help"]) catch e { return e.help.map(line => "{line}").join("\n") }
 
   panic("--help stops the parse")
 }
@@ -206,7 +210,275 @@ test "each minimum that --help gives is the least that its option accepts" {
 
   expect not minimums.is_empty()
   for (option, least) in minimums {
-    _ = cli.parse<Options>("prorate", [option, "{least}"])
-    expect cli.parse<Options>("prorate", [option, "{least - 1}"]) fails cli.Error { .. }
+    _ = parsed([option, "{least}"])
+    expect parsed([option, "{least - 1}"]) fails cli.Error { .. }
   }
+}
+
+test "the defaults that --help gives are the ones that are used" {
+  for (option, value) in [
+    ("--year", default_year),
+    ("--customers", default_count),
+    ("--seed", default_seed),
+  ] {
+    expect help_text()
+      .lines()
+      .any(line => (line.trim().starts_with(option) and line.contains("({value} by default)")))
+  }
+}
+
+fn save_export(text: Str) { Fs.files["export.csv"] = copy text.bytes }
+
+fn run_with(options: Str) -> u8 {
+  Env.arguments = options.words().map(word => "{word}")
+  main()
+}
+
+test "real customers are compared" {
+  save_export("""
+    company,customer,date,plan,price
+    alder,C9,2026-04-16,Basic,10
+    birch,C9,2026-06-11,Family,5.49
+    alder,C10,2025-11-20,Pro,40.00
+    alder,C9,2024-03-02,Basic,10.00
+    alder,C9,2025-12-31,Pro,40
+    alder,C10,2026-04-16,Basic,10.00
+    alder,new,2026-09-21,Plus,30.00
+    alder,steady,2026-01-01,Basic,10.00
+    alder,steady,2027-01-01,Pro,40.00
+    alder,later,2027-02-03,Pro,40.00
+    birch,C9,2025-05-05,Solo,3.49
+    birch,gone,2025-07-01,Duo,4.49
+    birch,gone,2026-03-10,Cancelled,0
+    birch,slip,2025-01-09,Solo,3.49
+    birch,slip,2026-11-06,Max,11.99
+    birch,slip,2026-11-06,Solo,3.49
+
+    """)
+  expect run_with("--histories export.csv") == 0
+  expect Stdout.out == """
+    Both settings match their old Python functions to the cent on 6,407 histories.
+    Rows: 16 read, 2 after 2026.
+
+    Common policy: real days, each bill rounded once,
+      upgrades from the next day, downgrades from the next month.
+
+    Alder's customers in 2026
+    Old rules: thirty-day months, each credit and charge rounded,
+      upgrades at once, downgrades at once.
+
+    Paying more: 2 of 4, by $30.00 in all.
+    Paying less: 1, by $1.00 in all.
+
+    A customer who       More  Same  Less      Old      New   Change
+    never changes price     0     1     0  $120.00  $120.00    $0.00
+    upgrades                0     0     1  $100.00   $99.00   -$1.00
+    downgrades              2     0     0  $450.00  $480.00  +$30.00
+    Everyone                2     1     1  $670.00  $699.00  +$29.00
+
+    Largest increases  Habit           Old      New   Change
+    alder-C10          downgrades  $225.00  $240.00  +$15.00
+    alder-C9           downgrades  $225.00  $240.00  +$15.00
+
+    Birch's customers in 2026
+    Old rules: real days, daily rates rounded down,
+      upgrades at once, downgrades from the next month.
+
+    Paying more: 0 of 3, by $0.00 in all.
+    Paying less: 2, by $7.13 in all.
+
+    A customer who           More  Same  Less      Old      New  Change
+    upgrades                    0     0     1   $55.28   $55.15  -$0.13
+    downgrades                  0     1     0   $13.47   $13.47   $0.00
+    upgrades and downgrades     0     0     1   $48.88   $41.88  -$7.00
+    Everyone                    0     1     2  $117.63  $110.50  -$7.13
+
+    """
+}
+
+test "--show prints a real customer" {
+  save_export("""
+    company,customer,date,plan,price
+    alder,AC-7,2026-10-21,Cancelled,0
+    alder,AC-7,2026-06-16,Pro,36.00
+    alder,AC-7,2026-02-15,Pro,30.00
+    alder,AC-7,2026-08-05,Business,90.00
+    birch,AC-7,2025-02-15,Solo,3.49
+    alder,AC-7,2026-08-05,Pro,36.00
+
+    """)
+  expect run_with("--histories export.csv --show alder-AC-7") == 0
+  expect Stdout.out == """
+    Both settings match their old Python functions to the cent on 6,402 histories.
+    Rows: 6 read, 0 after 2026.
+
+    Common policy: real days, each bill rounded once,
+      upgrades from the next day, downgrades from the next month.
+
+    alder-AC-7 upgrades and downgrades, and starts on No plan ($0.00).
+    Old rules: thirty-day months, each credit and charge rounded,
+      upgrades at once, downgrades at once.
+
+    Month        Old      New   Change
+    2026-01    $0.00    $0.00    $0.00
+    2026-02   $16.00   $13.93   -$2.07
+    2026-03   $30.00   $30.00    $0.00
+    2026-04   $30.00   $30.00    $0.00
+    2026-05   $30.00   $30.00    $0.00
+    2026-06   $33.00   $32.80   -$0.20
+    2026-07   $36.00   $36.00    $0.00
+    2026-08   $36.00   $36.00    $0.00
+    2026-09   $36.00   $36.00    $0.00
+    2026-10   $24.00   $36.00  +$12.00
+    2026-11    $0.00    $0.00    $0.00
+    2026-12    $0.00    $0.00    $0.00
+    Total    $271.00  $280.73   +$9.73
+
+    2026-02-15 asks for Pro ($30.00)
+      old: No plan 1-14, Pro 15-28
+      new: No plan 1-15, Pro 16-28
+
+    2026-06-16 asks for Pro ($36.00)
+      old: Pro 1-15, Pro 16-30
+      new: Pro 1-16, Pro 17-30
+
+    2026-08-05 asks for Business ($90.00)
+    2026-08-05 asks for Pro ($36.00)
+      old: Pro 1-31
+      new: Pro 1-31
+
+    2026-10-21 asks for Cancelled ($0.00)
+      old: Pro 1-20, Cancelled 21-31
+      new: Pro 1-31
+
+    """
+}
+
+test "--year chooses the year to bill" {
+  save_export("""
+    company,customer,date,plan,price
+    alder,1,2026-03-01,Basic,29.00
+    alder,1,2028-02-15,Pro,58.00
+    alder,2,2027-12-31,Pro,58.00
+    alder,2,2028-02-29,Basic,29.00
+    birch,3,2029-01-01,Solo,3.49
+
+    """)
+  expect run_with("--histories export.csv --year 2028 --downgrades next-day") == 0
+  expect Stdout.out == """
+    Both settings match their old Python functions to the cent on 6,402 histories.
+    Rows: 5 read, 1 after 2028.
+
+    Trial policy: real days, each bill rounded once,
+      upgrades from the next day, downgrades from the next day.
+
+    Alder's customers in 2028
+    Old rules: thirty-day months, each credit and charge rounded,
+      upgrades at once, downgrades at once.
+
+    Paying more: 1 of 2, by $1.94 in all.
+    Paying less: 1, by $1.46 in all.
+
+    A customer who  More  Same  Less        Old        New  Change
+    upgrades           0     0     1    $653.46    $652.00  -$1.46
+    downgrades         1     0     0    $404.06    $406.00  +$1.94
+    Everyone           1     0     1  $1,057.52  $1,058.00  +$0.48
+
+    Largest increases  Habit           Old      New  Change
+    alder-2            downgrades  $404.06  $406.00  +$1.94
+
+    Birch has no customers in 2028.
+
+    """
+}
+
+const header = "company,customer,date,plan,price\n"
+
+test "a file with no rows has no customers" {
+  save_export(header)
+  expect run_with("--histories export.csv") == 0
+  expect Stdout.out.contains(" 6,400 histories.\nRows: 0 read, 0 after 2026.\n")
+  expect Stdout.out.ends_with(
+    "\n\nAlder has no customers in 2026.\n\nBirch has no customers in 2026.\n"
+  )
+}
+
+test "the first and last years can be billed" {
+  year = each(1900, 9999)
+  save_export("{header}birch,1,{year}-12-31,Max,1000000")
+  expect run_with("--histories export.csv --year {year} --show birch-1") == 0
+  expect Stdout.out.contains("\n{year}-12  $32,258.06  $0.00  -$32,258.06\n")
+}
+
+test "bad rows are refused, even in another year" {
+  save_export("""
+    company,customer,date,plan,price
+    alder,1,2025-02-30,Basic,10.00
+
+    alder,2,2026-01-01,Basic,10.00
+    birch,3,2027-05-01,Solo,3.499
+
+    """)
+  expect run_with("--histories export.csv") == 2 and Stdout.out == ""
+  expect Stderr.bytes == """
+    prorate: line 2: the date has to be a real one, written as YYYY-MM-DD
+    prorate: line 5: the price has to be from 0 to 1000000, with two decimals at most
+
+    """
+}
+
+test "a file that's missing, or fails to be read, is refused" {
+  save_export(header)
+  name = each("missing.csv", "export.csv")
+  Fs.denied = ["export.csv"]
+  expect run_with("--histories {name}") == 2 and Stdout.out == "" and Stderr.bytes.contains(name)
+}
+
+test "--show refuses somebody who isn't billed" {
+  save_export("{header}alder,1,2026-03-01,Basic,29.00\nbirch,3,2029-01-01,Solo,3.49\n")
+  id = each("birch-3", "birch-1", "alder-01", "alder-")
+  expect run_with("--histories export.csv --show {id}") == 2 and Stdout.out == ""
+  expect Stderr.bytes == "prorate: --show names somebody who isn't billed in 2026\n"
+}
+
+test "options that don't go together are refused, even with their default values" {
+  save_export(header)
+  (options, blamed) = each(
+    ("--histories export.csv --seed 1", "--seed"),
+    ("--histories export.csv --customers 1000", "--customers"),
+    ("--year 2026", "--year"),
+    ("--histories export.csv --year {each(1899, 10000)}", "--year"),
+  )
+  expect run_with(options) == 2 and Stdout.out == ""
+  expect Log.lines.size == 1 and Log.lines[0].starts_with("prorate: {blamed} ")
+}
+
+// Birch's old function, but it goes wrong for anyone who starts on the plan Secret.
+type Indiscreet { raises: Bool }
+
+Indiscreet is OldBilling {
+  fn birch(self, history: History) -> List<Usd> fails glue.LibraryError {
+    if history.first_plan.name != "Secret" { return OldBilling.birch(history) }
+    if @raises {
+      fail glue.LibraryError { message: "can't bill {history.first_plan}" }
+    }
+
+    [0.01]
+  }
+
+  forward alder
+}
+
+test "nothing about a real customer is printed if their check fails" {
+  save_export("{header}alder,1,2026-01-01,Basic,10\nbirch,2,2026-01-01,Secret,3.49\n")
+  (raises, options, problem) = each(
+    (false, "", "Birch's setting doesn't match its old function"),
+    (true, "--show alder-1", "an old function failed"),
+  )
+  with OldBilling = Indiscreet { raises } {
+    expect run_with("--histories export.csv {options}") == 1 and Stdout.out == ""
+  }
+
+  expect Stderr.bytes == "prorate: {problem} on a history from the file, which is withheld\n"
+  expect Log.lines.is_empty()
 }
