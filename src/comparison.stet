@@ -1,4 +1,5 @@
 // Works out who would pay more under a new policy.
+import time
 import ./billing
 import ./company { Company }
 import ./customers { Customer, Habit, Id }
@@ -30,6 +31,21 @@ pub fn Outcome.change(self) -> Usd {
   claim @before + result == @after
 
   @after - @before
+}
+
+pub data Rise { period: time.YearMonth, increase: Usd }
+
+// Returns the month whose bill rises most, and the earliest on a tie, or none if no bill rises.
+pub fn worst_month(customer: Customer, proposed: Policy) -> Rise? {
+  before = billing.bills(customer.history, customer.id.company.settings)
+  after = billing.bills(customer.history, proposed)
+  var worst: Rise? = none
+  for index, month in customer.history.months {
+    increase = after[index] - before[index]
+    if increase > (worst?.increase else 0) { worst = Rise { period: month.period, increase } }
+  }
+
+  worst
 }
 
 pub fn outcomes(company: Company, roster: Roster, proposed: Policy) -> List<Outcome> {

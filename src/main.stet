@@ -11,6 +11,7 @@ import ./export
 import ./policy { DayCount, Policy, Rounding, Timing }
 import ./report
 import ./roster { Roster }
+import ./spreadsheet
 
 // Nobody is compared or shown until both settings have matched Python on their own history.
 claim before comparison.Outcome.of(customer, _) { agreement.has_agreed_on(customer.history) }
@@ -28,6 +29,7 @@ data Options {
   seed: Int?,  // another seed makes up other customers (1 by default)
   top: Size = 5,  // how many of the largest increases to list for each company
   show: Id?,  // print one customer's bills, such as alder-12, in place of the comparison
+  csv: Bool,  // print a CSV row for each customer, in place of the comparison
   days: DayCount = policy.common.days,  // how to count a month's days
   upgrades: Timing = policy.common.upgrades,  // when an upgrade takes effect
   downgrades: Timing = policy.common.downgrades,  // when a downgrade takes effect
@@ -36,6 +38,7 @@ data Options {
   where histories is none or seed is none, "--seed can't be used with --histories",
     histories is none or customers is none, "--customers can't be used with --histories",
     histories is not none or year is none, "--year needs --histories",
+    not csv or show is none, "--show can't be used with --csv",
     histories is not none or show is none or show?.number() is not none, "--show isn't valid",
     histories is not none or (show?.number() else 0) <= (customers else default_count),
     "--show names a customer beyond --customers"
@@ -96,7 +99,7 @@ fn run(options: Options) -> Text {
   }
 
   // Each company gets a section, which is made from all of its own outcomes.
-  claim if succeeds and options.show is none {
+  claim if succeeds and options.show is none and not options.csv {
     every company: Company { report.side(company: company) returned _ }
   }
 
@@ -111,6 +114,8 @@ fn run(options: Options) -> Text {
 
   tested = agreement.check_all(roster)
   proposed = options.proposed()
+  if options.csv { return spreadsheet.of(roster, proposed) }
+
   title = if proposed == policy.common { "Common policy" } else { "Trial policy" }
   var sections: List<Text> = [report.preamble(tested, roster), report.rules(title, proposed)]
 
