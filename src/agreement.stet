@@ -54,6 +54,11 @@ pub fn check_all(roster: Roster) -> Int {
   // The number that's reported is the number that Python was asked about.
   claim if succeeds { was_asked(result) }
 
+  // A real customer's history is never handed back to be explained.
+  claim if roster is :real(_) and fails Mismatch(mismatch) {
+    edge_cases.histories().has(mismatch.history)
+  }
+
   var tested = 0
   for edge_case in edge_cases.histories() {
     invariant was_asked(tested)
@@ -80,6 +85,7 @@ fn check_customers(company: Company, roster: Roster) {
   }
 
   claim if succeeds { was_asked(roster.count(company)) }
+  claim if roster is :real(_) { succeeds or fails Withheld }
 
   for index in 0..roster.count(company) {
     history = roster.customer(company, index).history

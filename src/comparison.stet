@@ -37,6 +37,21 @@ pub data Rise { period: time.YearMonth, increase: Usd }
 
 // Returns the month whose bill rises most, and the earliest on a tie, or none if no bill rises.
 pub fn worst_month(customer: Customer, proposed: Policy) -> Rise? {
+  spec months = customer.history.months
+  claim every index in 0..months.size {
+    rise_in(index, customer, proposed) <= (result?.increase.units else 0)
+  }
+
+  claim if result is some(found) {
+    found.increase > 0 and any index in 0..months.size {
+      found.period == months[index].period
+        and found.increase.units == rise_in(index, customer, proposed)
+        and every earlier in 0..index {
+          rise_in(earlier, customer, proposed) < found.increase.units
+        }
+    }
+  }
+
   before = billing.bills(customer.history, customer.id.company.settings)
   after = billing.bills(customer.history, proposed)
   var worst: Rise? = none
@@ -46,6 +61,12 @@ pub fn worst_month(customer: Customer, proposed: Policy) -> Rise? {
   }
 
   worst
+}
+
+spec fn rise_in(index: Int, customer: Customer, proposed: Policy) -> Int {
+  before = billing.bills(customer.history, customer.id.company.settings)
+  after = billing.bills(customer.history, proposed)
+  after[index].units - before[index].units
 }
 
 pub fn outcomes(company: Company, roster: Roster, proposed: Policy) -> List<Outcome> {

@@ -20,6 +20,10 @@ const max_bad_lines = 20
 
 // Returns all of the file's rows, in its order, or fails if any is bad.
 pub fn read(file: [u8]) -> List<Row> {
+  // No row that was found to be bad is skipped, and the file is read to its end.
+  claim if succeeds { read_row never failed and last read_row returned none }
+  claim if succeeds { result.size == read_row.calls.size - 1 }
+
   var records = Records.new(file)
   columns = read_header(edit records) catch fault {
     fail Refused { bad_lines: [records.blame(fault)] }
@@ -27,6 +31,8 @@ pub fn read(file: [u8]) -> List<Row> {
 
   var rows = List<Row>(), bad_lines = List<BadLine>()
   while bad_lines.size < max_bad_lines {
+    invariant rows.size + bad_lines.size == read_row.calls.size
+
     row = read_row(edit records, columns) catch fault {
       bad_lines.push(records.blame(fault))
       continue

@@ -16,6 +16,10 @@ import ./spreadsheet
 // Nobody is compared or shown until both settings have matched Python on their own history.
 claim before comparison.Outcome.of(customer, _) { agreement.has_agreed_on(customer.history) }
 claim before report.statement(customer, _) { agreement.has_agreed_on(customer.history) }
+claim before spreadsheet.row(customer, _) { agreement.has_agreed_on(customer.history) }
+
+// Nothing at all reaches standard output until the whole check has passed.
+claim before io.write_stdout(_) { agreement.check_all returned _ }
 
 const default_year = 2026
 const default_count = 1000
@@ -63,6 +67,15 @@ fn Options.roster(self) -> Roster {
     result == :made_up(@seed else default_seed, @customers else default_count)
   }
 
+  // The customers come from all that the file holds, and from the year that was asked for.
+  claim if succeeds and @histories is not none {
+    any io.read(_, _) returned contents {
+      any export.read(parsed) returned rows {
+        parsed == contents and result == Roster.of_export(rows, @year else default_year)
+      }
+    }
+  }
+
   file = @histories else return :made_up(@seed else default_seed, @customers else default_count)
   Roster.of_export(export.read(io.read(file.path())), @year else default_year)
 }
@@ -98,13 +111,19 @@ fn run(options: Options) -> Text {
     Options.roster(options) returned compared and options.has_chosen(settings)
   }
 
+  claim before spreadsheet.of(listed, settings) {
+    Options.roster(options) returned listed and options.has_chosen(settings)
+  }
+
   // Each company gets a section, which is made from all of its own outcomes.
   claim if succeeds and options.show is none and not options.csv {
     every company: Company { report.side(company: company) returned _ }
   }
 
-  claim before report.side(company, _, outcomes, top) {
-    top == options.top and comparison.outcomes(company: company) returned outcomes
+  claim before report.side(company, year, outcomes, top) {
+    top == options.top
+      and comparison.outcomes(company: company) returned outcomes
+      and any Options.roster(_) returned roster { year == roster.year() }
   }
 
   roster = options.roster()

@@ -3,46 +3,117 @@ import time
 import ./company { Company }
 import ./customers { Customer, Habit, Id }
 import ./export { Row }
+import ./export_rules { are_oldest_first, dated, wanted_before }
 import ./history { History, Month, Plan, Request }
 
 const no_plan = Plan { name: "No plan", price: 0 }
 
 // Returns the company's customers who are billed in the year, in the byte order of their ids.
 pub fn billed(rows: [Row], company: Company, year: time.Year) -> List<Customer> {
-  by_name = rows
-    .filter(row => (row.id.company == company and row.date.year <= year))
-    .group_by(row => row.id.name)
-  by_name.keys().sorted().map(name => {
-    own = by_name.get(name) else panic("the name is one of the keys")
+  claim export_rules.are_billed(result, rows, company, year)
 
-    // The sort is stable, so rows of one date stay in the file's order.
-    customer(Id { company, name }, own.sorted_by(row => row.date), year)
+  by_id = rows_by_id(rows, company, year)
+  by_id.keys().sorted_by(id => id.name[..]).map(id => {
+    customer(id, by_id.get(id) else panic("the id is one of the keys"), year)
   })
 }
 
-// `rows` are the customer's own, up to the end of the year, oldest first.
-fn customer(id: Id, rows: [Row], year: time.Year) -> Customer {
+fn rows_by_id(rows: [Row], company: Company, year: time.Year) -> Map<Id, List<Row>> {
+  claim every id: Id {
+    own = export_rules.rows_of(id, rows, year)
+    result.get(id) == if id.company == company and not own.is_empty() { some(own) } else { none }
+  }
+
+  var by_id = Map<Id, List<Row>>()
+  for row in rows {
+    if row.id.company == company and row.date.year <= year {
+      by_id.get_or_insert(row.id, []).push(row)
+    }
+  }
+
+  by_id
+}
+
+// `own` has the customer's rows up to the end of the year, in the file's order.
+fn customer(id: Id, own: [Row], year: time.Year) -> Customer {
+  claim result.id == id
+  claim own.is_empty() or export_rules.has_rows(result, own, year)
+
+  rows = oldest_first(own)
   opened = opening_count(rows, year)
   first_plan = rows[..opened].last()?.plan else no_plan
   asked = rows[opened..]
   months = List.filled_by(12, index => month_of(asked, time.YearMonth { year, month: index + 1 }))
-  Customer { id, habit: habit_of(first_plan, asked), history: History { first_plan, months } }
+  made = Customer {
+    id,
+    habit: habit_of(first_plan, asked),
+    history: History { first_plan, months },
+  }
+
+  prove export_rules.is_made_from(made, rows, year)
+  made
+}
+
+// Rows of one date stay in the file's order.
+fn oldest_first(rows: [Row]) -> List<Row> {
+  claim are_oldest_first(result) and export_rules.have_same_days(result, rows)
+
+  by_date = rows.group_by(row => row.date)
+  dates = by_date.keys().sorted()
+  var ordered = List<Row>()
+  for done, date in dates {
+    invariant are_oldest_first(ordered) and every row in ordered { dates[..done].has(row.date) }
+    invariant every each: time.Date {
+      dated(each, ordered) == if dates[..done].has(each) { dated(each, rows) } else { [] }
+    }
+
+    own = by_date.get(date) else panic("the date is one of the keys")
+    prove own == dated(date, rows)
+    prove not dates[..done].has(date)
+    proof export_rules.date_appended(ordered, own, date)
+    ordered.extend(own)
+  }
+
+  ordered
 }
 
 // Returns how many of the rows lead up to the opening plan. The rest are the year's requests.
 fn opening_count(rows: [Row], year: time.Year) -> Int {
+  claim 0 <= result <= rows.size
+  claim if are_oldest_first(rows) { rows[result..] == export_rules.asked_in(year, rows) }
+
   if rows.first()?.date == time.Date { year, month: 1, day: 1 } { return 1 }
-  rows.partition_point(row => row.date.year < year)
+  earlier = rows.partition_point(row => row.date.year < year)
+  prove if are_oldest_first(rows) {
+    rows[earlier..] == rows.filter(row => row.date.year >= year)
+  } by {
+    prove rows == rows[..earlier] + rows[earlier..]
+    filter_join(rows[..earlier], rows[earlier..], row => row.date.year >= year)
+    filter_none(rows[..earlier], row => row.date.year >= year)
+    filter_all(rows[earlier..], row => row.date.year >= year)
+  }
+
+  earlier
 }
 
 fn month_of(asked: [Row], period: time.YearMonth) -> Month {
+  claim result.period == period and result.requests == export_rules.requests_in(period, asked)
+
   own = asked.filter(row => row.date.year_month() == period)
   Month { period, requests: own.map(row => Request { day: row.date.day, plan: row.plan }) }
 }
 
 fn habit_of(first_plan: Plan, asked: [Row]) -> Habit {
+  claim result == export_rules.habit_after(first_plan, asked)
+
   var wanted = first_plan.price, goes_up = false, goes_down = false
-  for row in asked {
+  for done, row in asked {
+    invariant wanted == wanted_before(done, first_plan, asked)
+    invariant goes_up
+      == any i in 0..done { asked[i].plan.price > wanted_before(i, first_plan, asked) }
+    invariant goes_down
+      == any i in 0..done { asked[i].plan.price < wanted_before(i, first_plan, asked) }
+
     if row.plan.price > wanted { goes_up = true }
     if row.plan.price < wanted { goes_down = true }
     wanted = row.plan.price

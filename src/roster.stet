@@ -17,6 +17,11 @@ pub data BilledYear {
 }
 
 pub fn Roster.of_export(rows: [Row], year: time.Year) -> Roster {
+  claim result.year() == year
+  claim every company: Company {
+    result is :real(billed) and billed.side(company) == real_customers.billed(rows, company, year)
+  }
+
   :real(BilledYear {
     year,
     alder: real_customers.billed(rows, :alder, year),
@@ -59,6 +64,17 @@ pub fn Roster.customer(self, company: Company, index: Int) -> Customer {
 
 // Returns the customer's index within their company, or none if they aren't billed.
 pub fn Roster.find(self, id: Id) -> Int? {
+  claim if self is :real(billed) {
+    side = billed.side(id.company)
+    if result is some(index) {
+      side[index].id == id
+    } else {
+      every other in side { other.id != id }
+    }
+  }
+
+  claim if self is :made_up(_, _) and result is some(index) { id.number() == index + 1 }
+
   match self {
     :made_up(_, count) => if id.number() is some(number) and number <= count {
       number - 1
