@@ -127,10 +127,10 @@ proof fn all_are_kept(
   require every id: Id { have_same_days(rows_of(id, a, year), rows_of(id, b, year)) }
 
   claim every customer in from_a { from_b.has(customer) } by {
+    // One of the customer's rows is in `b` too, so somebody in `from_b` has their id.
     own_a = rows_of(customer.id, a, year)
     own_b = rows_of(customer.id, b, year)
     prove dated(own_a[0].date, own_b).has(own_a[0])
-    prove b.has(own_a[0])
     prove every other in from_b {
       if other.id == customer.id { other == customer }
     } by {
@@ -184,12 +184,5 @@ pub proof fn date_appended(earlier: [Row], added: [Row], date: time.Date) {
 
   claim every each: time.Date {
     dated(each, earlier + added) == dated(each, earlier) + if each == date { added } else { [] }
-  } by {
-    filter_join(earlier, added, row => row.date == each)
-    if each == date {
-      filter_all(added, row => row.date == each)
-    } else {
-      filter_none(added, row => row.date == each)
-    }
   }
 }

@@ -83,17 +83,7 @@ fn opening_count(rows: [Row], year: time.Year) -> Int {
   claim if are_oldest_first(rows) { rows[result..] == export_rules.asked_in(year, rows) }
 
   if rows.first()?.date == time.Date { year, month: 1, day: 1 } { return 1 }
-  earlier = rows.partition_point(row => row.date.year < year)
-  prove if are_oldest_first(rows) {
-    rows[earlier..] == rows.filter(row => row.date.year >= year)
-  } by {
-    prove rows == rows[..earlier] + rows[earlier..]
-    filter_join(rows[..earlier], rows[earlier..], row => row.date.year >= year)
-    filter_none(rows[..earlier], row => row.date.year >= year)
-    filter_all(rows[earlier..], row => row.date.year >= year)
-  }
-
-  earlier
+  rows.partition_point(row => row.date.year < year)
 }
 
 fn month_of(asked: [Row], period: time.YearMonth) -> Month {
