@@ -46,6 +46,10 @@ pub fn Roster.year(self) -> time.Year {
 }
 
 pub fn Roster.count(self, company: Company) -> Size {
+  // The claims about the check and the comparison rely on this and on `customer`.
+  claim if self is :made_up(_, count) { result == count }
+  claim if self is :real(billed) { result == billed.side(company).size }
+
   match self {
     :made_up(_, count) => count
     :real(billed) => billed.side(company).size
@@ -55,6 +59,9 @@ pub fn Roster.count(self, company: Company) -> Size {
 // A company's customers are in the order in which equal increases are listed.
 pub fn Roster.customer(self, company: Company, index: Int) -> Customer {
   require 0 <= index < @count(company)
+
+  claim if self is :made_up(seed, _) { result == customers.made_up(seed, company, index + 1) }
+  claim if self is :real(billed) { result == billed.side(company)[index] }
 
   match self {
     :made_up(seed, _) => customers.made_up(seed, company, index + 1)
