@@ -1,16 +1,15 @@
 # Notes
 
 ## Open questions
-Each has an answer for now, which the owner should confirm.
+This has an answer for now, which the owner should confirm.
 
-1. **May a mismatch say which real customer it's about?** We take rule 10 to mean no. If a setting
-   and its old function differ on a real customer, or the function raises an error, the message has
-   no id, line number, history or error text. So finding that customer means splitting the file.
-   The alternative is to give the line number of their first row.
-2. **Should `--csv` guard against formulas?** It writes each customer's name exactly as the export
-   has it, so a spreadsheet may run a name such as `=1+1`, and may show `007` as 7. Import that
-   column as text. The alternative is to put a `'` before such names, which then no longer match
-   the export.
+1. **Should a repeat be skipped when it undoes a change?** A customer asks for Pro ($40), Max ($90)
+   and Pro again, all on April 16. The third row is a repeat, but skipping it would bill them for
+   Max from then on, against rule 4. So we keep a customer's last row of a date if, with the repeats
+   skipped, they'd end that date wanting another price. It's still counted as `repeated`, and
+   `--show` lists it. If that row was really a late retry, they're billed for Pro though they wanted
+   Max, since the five columns can't tell the two apart. The alternative is to skip it, and make an
+   exception to rule 4.
 
 ## Rules that must always hold
 1. Alder's setting bills what Alder's old function billed, to the cent, on every tested history.
@@ -25,12 +24,14 @@ Each has an answer for now, which the owner should confirm.
 6. The comparison counts every customer once, and its totals are the sums of their bills.
 7. The figures under a heading are those of the policy that it names, for the seed that I gave, or
    for my file and year.
-8. I never get figures from part of a file. Each customer who's billed is counted once, with all of
-   their rows for the year and nobody else's.
+8. I never get figures from part of a file. Each customer who's billed is counted once and, apart
+   from repeats, with all of their rows for the year and nobody else's.
 9. Reordering a file's rows changes no answer, so long as each customer's rows of one date keep
    their order.
 10. Nothing about a real customer is printed, in any form, until both old functions have matched
     their settings on that customer's history.
+11. Writing a row twice in succession changes nothing but the `Rows:` line.
+12. In a file with no repeats, no row is skipped and the `Rows:` line doesn't mention them.
 
 ## Other rules
 ### Billing
@@ -61,6 +62,9 @@ Each has an answer for now, which the owner should confirm.
   are refused.
 - An ignored column may be named twice, and its fields may span lines. A bad row is named by the
   line on which it starts, with one reason. No refusal quotes the file.
+- A row is a repeat if any earlier one has the same company, customer, date, plan and price, with
+  prices compared as amounts. Repeats are skipped before the opening plan and the habit are found,
+  except for the undo in question 1. Each copy of a bad row is named by its own line.
 - A customer opens the year on their last row before it. Failing that, their first row is their
   opening plan, and not a request, if it's dated January 1. Otherwise they open on `No plan`.
 - Later years' rows have no effect, and someone with only those is left out. Someone who cancelled
@@ -70,9 +74,13 @@ Each has an answer for now, which the owner should confirm.
 
 ### The output
 - The count of histories is the edge cases plus the customers billed, even if some are the same.
+- `repeated` counts the whole file's repeats up to the end of the billed year, even under `--show`.
+  Three copies are two repeats. `read` includes them, and a later year's row counts only as `after`.
+- If the check fails on a real customer, the message has no id, line number, history or error text.
 - A made-up customer's history depends only on the seed and their id, and not on `--customers`.
 - "Pays more" compares the totals for the whole year. Equal increases are listed by number for
   made-up customers, and in the byte order of the ids for real ones.
 - `--csv` lists everyone in that order, whatever `--top` is. The worst month is the one whose bill
   rises most, and the earliest on a tie, even for a customer who pays less over the year.
+- `--csv` doesn't guard against formulas: a name such as `=1+1` is written as the export has it.
 - The report and `--show` print a control character in a name as U+FFFD. `--csv` keeps it.
