@@ -5,6 +5,7 @@ import ./customers { Customer, Habit, Id }
 import ./export { Row }
 import ./export_rules { are_oldest_first, dated, wanted_before }
 import ./history { History, Month, Plan, Request }
+import ./repeats
 
 const no_plan = Plan { name: "No plan", price: 0 }
 
@@ -39,7 +40,7 @@ fn customer(id: Id, own: [Row], year: time.Year) -> Customer {
   claim result.id == id
   claim own.is_empty() or export_rules.has_rows(result, own, year)
 
-  rows = oldest_first(own)
+  rows = billed_rows(own)
   opened = opening_count(rows, year)
   first_plan = rows[..opened].last()?.plan else no_plan
   asked = rows[opened..]
@@ -54,8 +55,8 @@ fn customer(id: Id, own: [Row], year: time.Year) -> Customer {
   made
 }
 
-// Rows of one date stay in the file's order.
-fn oldest_first(rows: [Row]) -> List<Row> {
+// Puts the rows oldest first, and skips repeats. Rows of one date stay in the file's order.
+fn billed_rows(rows: [Row]) -> List<Row> {
   claim are_oldest_first(result) and export_rules.have_same_days(result, rows)
 
   by_date = rows.group_by(row => row.date)
@@ -70,8 +71,9 @@ fn oldest_first(rows: [Row]) -> List<Row> {
     own = by_date.get(date) else panic("the date is one of the keys")
     prove own == dated(date, rows)
     prove not dates[..done].has(date)
-    proof export_rules.date_appended(ordered, own, date)
-    ordered.extend(own)
+    kept = repeats.skip(own)
+    proof export_rules.date_appended(ordered, kept, date)
+    ordered.extend(kept)
   }
 
   ordered

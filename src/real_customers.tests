@@ -1,3 +1,5 @@
+import ./model
+import ./policy
 import ./samples { large, medium, small }
 
 fn row(name: Str, date: Str, plan: Plan) -> Row {
@@ -50,6 +52,19 @@ test "a habit compares each request with the price that was wanted before it" {
     == :both_ways
 }
 
+test "repeats are skipped before the opening plan and the habit are found" {
+  expect story([("2026-01-01", large), ("2026-01-01", large)]) == "Large"
+  expect story([("2026-03-01", large), ("2026-03-02", large), ("2026-03-01", large)])
+    == "No plan, 2026-03-01 Large, 2026-03-02 Large"
+  expect only([small, large, small, large].map(plan => ("2026-03-01", plan))).habit == :growing
+}
+
+test "an undo still counts when it repeats a row from before the year, or the opening plan" {
+  expect story([small, large, small].map(plan => ("2025-06-01", plan))) == "Small"
+  expect story([small, large, small].map(plan => ("2026-01-01", plan)))
+    == "Small, 2026-01-01 Large, 2026-01-01 Small"
+}
+
 test "customers come in the byte order of their ids" {
   rows = ["é", "a", "C9", "C10", "7", "007", "C1"].map(name => row(name, "2026-01-01", small))
   expect billed(rows, :alder, 2026).map(found => found.id.name)
@@ -79,12 +94,38 @@ fn sketched(sketches: [RowSketch]) -> List<Row> {
   })
 }
 
+// Here, rows with the same price and one of two names have the same plan. Each is followed by
+// further requests on its date, so there are many repeats, and many of them undo a change.
+data Burst { first: RowSketch, further: List<(Bool, Dollars)> }
+
+fn repetitive(bursts: [Burst]) -> List<Row> {
+  bursts.flat_map(burst => {
+    first = sketched([burst.first])[0]
+    [first] + burst.further.map(((is_twin, dollars)) => {
+      name = if is_twin { "Twin" } else { first.plan.name }
+      Row { ..first, plan: Plan { name, price: history.Usd.units(100 * dollars) } }
+    })
+  })
+}
+
+// One date's rows without their repeats, unless the last is needed to end on the right price.
+fn made_once(rows: [Row]) -> List<Row> {
+  var once = List<Row>()
+  for index, own in rows {
+    is_undo =
+      index == rows.size - 1 and index > 0 and own.plan.price != once[once.size - 1].plan.price
+    if is_undo or not rows[..index].has(own) { once.push(own) }
+  }
+
+  once
+}
+
 // A plain version for 2026, which looks through the whole file for each date in turn.
 fn modeled(rows: [Row], id: Id) -> Customer? {
   var wanted: Plan? = none, first_plan = Plan { name: "No plan", price: 0 }
   var requests = List.filled(12, List<Request>()), moves = List<history.Usd>()
   for date in dates.filter(date => date < "2027") {
-    for own in rows.filter(own => (own.id == id and "{own.date}" == date)) {
+    for own in made_once(rows.filter(own => (own.id == id and "{own.date}" == date))) {
       if date < "2026" or (wanted is none and date == "2026-01-01") {
         first_plan = own.plan
       } else {
@@ -114,18 +155,23 @@ fn modeled(rows: [Row], id: Id) -> Customer? {
   Customer { id, habit, history: History { first_plan, months } }
 }
 
-test "the customers are the plain version's" (sketches: List<RowSketch>, company: Company) {
-  rows = sketched(sketches)
+test "the customers are the plain version's" (
+  sketches: List<RowSketch>,
+  bursts: List<Burst>,
+  company: Company,
+) {
+  rows = sketched(sketches) + repetitive(bursts)
   expect billed(rows, company, 2026)
     == names.filter_map(name => modeled(rows, Id { company, name }))
 }
 
 test "the order of the rows matters only within a customer's date" (
   sketches: List<RowSketch>,
+  bursts: List<Burst>,
   company: Company,
   swaps: List<Size>,
 ) {
-  rows = sketched(sketches)
+  rows = sketched(sketches) + repetitive(bursts)
   if rows.size < 2 { return }
 
   var shuffled = copy rows
@@ -137,6 +183,36 @@ test "the order of the rows matters only within a customer's date" (
   }
 
   expect billed(shuffled, company, 2026) == billed(rows, company, 2026)
+}
+
+test "writing a row twice in succession changes no customer" (
+  bursts: List<Burst>,
+  company: Company,
+  choice: Size,
+) {
+  rows = repetitive(bursts)
+  if rows.is_empty() { return }
+
+  at = choice % rows.size
+  expect billed(rows[..at + 1] + rows[at..], company, 2026) == billed(rows, company, 2026)
+}
+
+fn common_bills(rows: [Row], company: Company) -> List<List<history.Usd>> {
+  billed(rows, company, 2026).map(found => model.bills(found.history, policy.common))
+}
+
+test "skipping repeats changes no bill under the common policy" (
+  bursts: List<Burst>,
+  company: Company,
+) {
+  rows = repetitive(bursts)
+
+  // With a name for each row's plan, none is a repeat.
+  unskipped = List.filled_by(rows.size, index => {
+    Row { ..rows[index], plan: Plan { name: "{index}", price: rows[index].plan.price } }
+  })
+
+  expect common_bills(rows, company) == common_bills(unskipped, company)
 }
 
 // A sort that isn't stable may still seem so on a short list.

@@ -1,0 +1,14 @@
+// Deals with the rows that an export holds more than once, as when a save is retried.
+import ./export { Row }
+
+// Returns the rows that are billed, out of those that one customer has on one date.
+pub fn skip(rows: [Row]) -> List<Row> {
+  var seen = Set<Row>(), kept = List<Row>()
+  for row in rows {
+    if seen.add(row) { kept.push(row) }
+  }
+
+  // In Pro, Max, Pro, the repeat undoes a change. Without it, the customer would pay for Max.
+  if rows.last() is some(final) and kept.last()?.plan.price != final.plan.price { kept.push(final) }
+  kept
+}
