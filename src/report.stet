@@ -15,8 +15,10 @@ pub fn preamble(tested: Int, roster: Roster) -> Text {
   var text = "Both settings match their old Python functions to the cent on {tested.with_commas()} histories.\n"
   if roster is :real(billed) {
     text.add(
-      "Rows: {billed.rows_read.with_commas()} read, {billed.rows_later.with_commas()} after {billed.year}.\n"
+      "Rows: {billed.rows_read.with_commas()} read, {billed.rows_later.with_commas()} after {billed.year}"
     )
+    if billed.rows_repeated > 0 { text.add(", {billed.rows_repeated.with_commas()} repeated") }
+    text.add(".\n")
   }
 
   text

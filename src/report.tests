@@ -61,6 +61,16 @@ test "a file's rows are counted under the histories" {
     """
 }
 
+test "repeats are counted at the end of that line, unless they're from a later year" {
+  roster = exported(
+    ["2025-12-31", "2026-12-31", "2027-01-01"]
+      .map(date => "alder,1,{date},Basic,10\n")
+      .join("")
+      .repeat(601)
+  )
+  expect preamble(6401, roster).ends_with("\nRows: 1,803 read, 601 after 2026, 1,200 repeated.\n")
+}
+
 test "the same name at another price has its own span" {
   plans = [small, small, Plan { name: "Small", price: 11 }, small]
   expect spans(Invoice { plans, total: 0 }) == "Small 1-2, Small 3, Small 4"

@@ -4,6 +4,7 @@ import ./company { Company }
 import ./customers { Customer, Id }
 import ./export { Row }
 import ./real_customers
+import ./repeats
 
 // Made-up customers are made again whenever they're needed, so they take no memory.
 pub type Roster = made_up(seed: Int, count: Size) | real(BilledYear)
@@ -14,6 +15,7 @@ pub data BilledYear {
   birch: List<Customer>,
   rows_read: Int,
   rows_later: Int,
+  rows_repeated: Int,
 }
 
 pub fn Roster.of_export(rows: [Row], year: time.Year) -> Roster {
@@ -28,6 +30,7 @@ pub fn Roster.of_export(rows: [Row], year: time.Year) -> Roster {
     birch: real_customers.billed(rows, :birch, year),
     rows_read: rows.size,
     rows_later: rows.count(row => row.date.year > year),
+    rows_repeated: repeats.count(rows, year),
   })
 }
 
