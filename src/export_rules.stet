@@ -1,4 +1,5 @@
-// Says which customers an export's rows should make. src/real_customers is proved to follow this.
+// Says which customers an export's rows should make. src/real_customers and src/repeats are proved
+// to follow this.
 import time
 import ./company { Company }
 import ./customers { Customer, Habit, Id }
@@ -7,7 +8,7 @@ import ./history { Plan, Request, Usd }
 import ./real_customers
 
 // Each of the company's customers who has a row by the end of the year is there once, in order, and
-// nobody else is. Each is made from all of their own rows, and nobody else's.
+// nobody else is. Each is made from all of their own rows apart from repeats, and nobody else's.
 pub spec fn are_billed(billed: [Customer], rows: [Row], company: Company, year: time.Year) -> Bool {
   billed.strictly_sorted((a, b) => a.id.name < b.id.name)
     and every row in rows {
@@ -28,9 +29,43 @@ pub spec fn rows_of(id: Id, rows: [Row], year: time.Year) -> [Row] {
 pub spec fn has_rows(customer: Customer, own: [Row], year: time.Year) -> Bool {
   not own.is_empty() and any ordered: List<Row> {
     are_oldest_first(ordered)
-      and have_same_days(ordered, own)
+      and are_kept_from(ordered, own)
       and is_made_from(customer, ordered, year)
   }
+}
+
+// On each date, `kept` has what's left of the customer's rows once the repeats are skipped.
+pub spec fn are_kept_from(kept: [Row], own: [Row]) -> Bool {
+  every date: time.Date { dated(date, kept) == without_repeats(dated(date, own)) }
+}
+
+// Of one date's rows, the last is kept even as a repeat, if the date would end on another price.
+pub spec fn without_repeats(rows: [Row]) -> [Row] {
+  claim every row: Row { result.has(row) == rows.has(row) }
+
+  once = first_copies(rows)
+  if closing_price(once) == closing_price(rows) { once } else { once + rows[rows.size - 1..] }
+}
+
+pub spec fn closing_price(rows: [Row]) -> Usd? { rows.last()?.plan.price }
+
+// The rows that don't equal an earlier one.
+pub spec fn first_copies(rows: [Row]) -> [Row] {
+  claim every row: Row { result.has(row) == rows.has(row) }
+  claim result.is_empty() == rows.is_empty()
+
+  last = rows.last() else return []
+  earlier = rows[..rows.size - 1]
+  first_copies(earlier) + if earlier.has(last) { [] } else { [last] }
+}
+
+// How many rows up to the end of the year equal an earlier one.
+pub spec fn repeat_count(rows: [Row], year: time.Year) -> Int {
+  claim result >= 0
+
+  last = rows.last() else return 0
+  earlier = rows[..rows.size - 1]
+  repeat_count(earlier, year) + if last.date.year <= year and earlier.has(last) { 1 } else { 0 }
 }
 
 pub spec fn are_oldest_first(rows: [Row]) -> Bool {
@@ -106,6 +141,90 @@ pub proof fn order_is_ignored(a: [Row], b: [Row], company: Company, year: time.Y
     if real_customers.billed(b, company, year) returns from_b { from_a == from_b }
   }
 
+  alike_are_billed_alike(a, b, company, year)
+}
+
+// Writing a row twice in succession changes no customer.
+pub proof fn doubling_is_ignored(a: [Row], b: [Row], at: Int, company: Company, year: time.Year) {
+  require 0 <= at < a.size, b == a[..at] + [a[at], a[at]] + a[at + 1..]
+
+  claim if real_customers.billed(a, company, year) returns from_a {
+    if real_customers.billed(b, company, year) returns from_b { from_a == from_b }
+  }
+
+  prove every id: Id { are_alike(rows_of(id, a, year), rows_of(id, b, year)) } by {
+    prove every date: time.Date {
+      without_repeats(dated(date, rows_of(id, a, year)))
+        == without_repeats(dated(date, rows_of(id, b, year)))
+    } by {
+      earlier = dated(date, rows_of(id, a[..at], year))
+      later = dated(date, rows_of(id, a[at + 1..], year))
+      own = dated(date, rows_of(id, [a[at]], year))
+      prove a == a[..at] + [a[at]] + a[at + 1..]
+      day_of_parts(date, id, a[..at], [a[at]], a[at + 1..], year)
+      day_of_parts(date, id, a[..at], [a[at], a[at]], a[at + 1..], year)
+      prove own.is_empty() or own == [a[at]]
+      prove dated(date, rows_of(id, [a[at], a[at]], year)) == own + own
+      prove dated(date, rows_of(id, a, year)) == earlier + own + later
+      prove dated(date, rows_of(id, b, year)) == earlier + own + own + later
+      second_copy_is_skipped(earlier, a[at], later)
+    }
+  }
+
+  alike_are_billed_alike(a, b, company, year)
+}
+
+proof fn day_of_parts(date: time.Date, id: Id, a: [Row], b: [Row], c: [Row], year: time.Year) {
+  claim dated(date, rows_of(id, a + b + c, year))
+    == dated(date, rows_of(id, a, year))
+      + dated(date, rows_of(id, b, year))
+      + dated(date, rows_of(id, c, year))
+}
+
+proof fn second_copy_is_skipped(earlier: [Row], row: Row, later: [Row]) {
+  claim first_copies(earlier + [row, row] + later) == first_copies(earlier + [row] + later)
+
+  if not later.is_empty() {
+    second_copy_is_skipped(earlier, row, later[..later.size - 1])
+  }
+}
+
+// If a file has no repeats, each customer is made from every one of their rows.
+pub proof fn only_repeats_are_skipped(kept: [Row], id: Id, rows: [Row], year: time.Year) {
+  require repeat_count(rows, year) == 0
+
+  claim are_kept_from(kept, rows_of(id, rows, year))
+    == have_same_days(kept, rows_of(id, rows, year))
+
+  prove every date: time.Date {
+    without_repeats(dated(date, rows_of(id, rows, year))) == dated(date, rows_of(id, rows, year))
+  } by {
+    all_are_first_copies(date, id, rows, year)
+  }
+}
+
+proof fn all_are_first_copies(date: time.Date, id: Id, rows: [Row], year: time.Year) {
+  require repeat_count(rows, year) == 0
+
+  claim first_copies(dated(date, rows_of(id, rows, year))) == dated(date, rows_of(id, rows, year))
+
+  if not rows.is_empty() { all_are_first_copies(date, id, rows[..rows.size - 1], year) }
+}
+
+// Two versions of a customer's rows leave the same ones on each date, once repeats are skipped.
+spec fn are_alike(a: [Row], b: [Row]) -> Bool {
+  every date: time.Date {
+    without_repeats(dated(date, a)) == without_repeats(dated(date, b))
+  }
+}
+
+proof fn alike_are_billed_alike(a: [Row], b: [Row], company: Company, year: time.Year) {
+  require every id: Id { are_alike(rows_of(id, a, year), rows_of(id, b, year)) }
+
+  claim if real_customers.billed(a, company, year) returns from_a {
+    if real_customers.billed(b, company, year) returns from_b { from_a == from_b }
+  }
+
   if real_customers.billed(a, company, year) returns from_a {
     if real_customers.billed(b, company, year) returns from_b {
       all_are_kept(from_a, from_b, a, b, company, year)
@@ -124,7 +243,7 @@ proof fn all_are_kept(
   year: time.Year,
 ) {
   require are_billed(from_a, a, company, year), are_billed(from_b, b, company, year)
-  require every id: Id { have_same_days(rows_of(id, a, year), rows_of(id, b, year)) }
+  require every id: Id { are_alike(rows_of(id, a, year), rows_of(id, b, year)) }
 
   claim every customer in from_a { from_b.has(customer) } by {
     // One of the customer's rows is in `b` too, so somebody in `from_b` has their id.
@@ -140,7 +259,7 @@ proof fn all_are_kept(
 }
 
 proof fn same_customer(x: Customer, y: Customer, a: [Row], b: [Row], year: time.Year) {
-  require x.id == y.id, has_rows(x, a, year), has_rows(y, b, year), have_same_days(a, b)
+  require x.id == y.id, has_rows(x, a, year), has_rows(y, b, year), are_alike(a, b)
 
   claim x == y
 

@@ -3,7 +3,7 @@ import time
 import ./company { Company }
 import ./customers { Customer, Habit, Id }
 import ./export { Row }
-import ./export_rules { are_oldest_first, dated, wanted_before }
+import ./export_rules { are_oldest_first, dated, wanted_before, without_repeats }
 import ./history { History, Month, Plan, Request }
 import ./repeats
 
@@ -57,7 +57,7 @@ fn customer(id: Id, own: [Row], year: time.Year) -> Customer {
 
 // Puts the rows oldest first, and skips repeats. Rows of one date stay in the file's order.
 fn billed_rows(rows: [Row]) -> List<Row> {
-  claim are_oldest_first(result) and export_rules.have_same_days(result, rows)
+  claim are_oldest_first(result) and export_rules.are_kept_from(result, rows)
 
   by_date = rows.group_by(row => row.date)
   dates = by_date.keys().sorted()
@@ -65,7 +65,8 @@ fn billed_rows(rows: [Row]) -> List<Row> {
   for done, date in dates {
     invariant are_oldest_first(ordered) and every row in ordered { dates[..done].has(row.date) }
     invariant every each: time.Date {
-      dated(each, ordered) == if dates[..done].has(each) { dated(each, rows) } else { [] }
+      dated(each, ordered)
+        == if dates[..done].has(each) { without_repeats(dated(each, rows)) } else { [] }
     }
 
     own = by_date.get(date) else panic("the date is one of the keys")

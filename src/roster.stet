@@ -3,6 +3,7 @@ import time
 import ./company { Company }
 import ./customers { Customer, Id }
 import ./export { Row }
+import ./export_rules
 import ./real_customers
 import ./repeats
 
@@ -23,6 +24,10 @@ pub fn Roster.of_export(rows: [Row], year: time.Year) -> Roster {
   claim every company: Company {
     result is :real(billed) and billed.side(company) == real_customers.billed(rows, company, year)
   }
+
+  claim result is :real(billed)
+    and billed.rows_read == rows.size
+    and billed.rows_repeated == export_rules.repeat_count(rows, year)
 
   :real(BilledYear {
     year,
