@@ -246,9 +246,10 @@ proof fn all_are_kept(
   require every id: Id { are_alike(rows_of(id, a, year), rows_of(id, b, year)) }
 
   claim every customer in from_a { from_b.has(customer) } by {
-    // One of the customer's rows is in `b` too, so somebody in `from_b` has their id.
     own_a = rows_of(customer.id, a, year)
     own_b = rows_of(customer.id, b, year)
+
+    // One of the customer's rows is in `b` too, so somebody in `from_b` has their id.
     prove dated(own_a[0].date, own_b).has(own_a[0])
     prove every other in from_b {
       if other.id == customer.id { other == customer }

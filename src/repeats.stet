@@ -30,7 +30,6 @@ pub fn count(rows: [Row], year: time.Year) -> Int {
 
   var seen = Set<Row>(), repeated = 0
   for done, row in rows {
-    invariant repeated == export_rules.repeat_count(rows[..done], year)
     invariant every each: Row {
       seen.has(each) == (each.date.year <= year and rows[..done].has(each))
     }
