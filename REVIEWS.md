@@ -38,3 +38,41 @@ Each of these follows a ticket, README.md or NOTES.md, but can hurt without a wa
    withholds that customer. Today's functions print nothing.
 8. **A repeat that undoes only a change of name is skipped.** After `Pro,40`, `Twin,40` and `Pro,40`
    on one date, `--show` has the customer on Twin from then on. No amount changes.
+
+## 2027-01-09, a second review of the same code
+**No bug found.** I looked where the review above didn't, and tried:
+- Every line of 140 reports (habit tables, largest increases, ties and `--top`) and of 417 `--show`
+  statements, for about 6,700 random customers under all 54 policies. All matched a separate model.
+  So did 100 made-up customers' statements and CSV totals, with seeds up to both limits.
+- Ids with dashes, quotes, spaces, NULs and invisible marks, prices that would overflow, other ways
+  to write a date, UTF-16 and Latin-1 files, and the 15 given cases.
+- Running it from a folder of look-alike Python modules, with odd Python and locale settings, moved,
+  through a link, with its standard streams closed, and four at once.
+- During a run: replacing the export, Ctrl-C, killing either process, and stalling Python for 70 s.
+  Each gave the whole answer or none, and no crash of Python's printed a customer's id.
+- An open quote ahead of 500,000 rows (0.1 s), a 26 MB note, 1 MB plan names, and 100,000 customers
+  with 1 KB of notes on every row (25 s, 670 MB).
+
+### More for the owner to decide
+These too follow the written rules, or fall between them. Rows and amounts are as above.
+
+9. **An export that's sorted newest first turns an undo into an upgrade.** After
+   `2025-01-01,Basic,10`, asking for `Pro,40` and then `Basic,10` on April 16 costs $120.00. Listed
+   newest first, the same rows cost $374.00, since a date's rows count in the file's order. Should
+   the report warn when a file's dates run backwards?
+10. **An export that stops at the end of a row is accepted,** even from a pipe whose writer failed.
+    Cutting a file in half took one customer's increase from $4,997.50 to $0.00. The warning in
+    case 4 wouldn't catch this, and the only sign is the count of rows read.
+11. **A year that the file doesn't reach looks like good news.** With rows that end in 2026,
+    `--year 2030` says `Paying more: 0 of 2`, and the `Rows:` line gives no hint. An export that's
+    taken in mid-year likewise has no changes in the months left. Should it print the latest date?
+12. **The report can print one customer under another's id.** It drops invisible direction marks,
+    which pasted text can carry, though `--show` prints them as U+FFFD. With customers `C17` and
+    `C17` + U+200E, it lists the second as `alder-C17`, paying $15.00 more, and `--show alder-C17`
+    gives the first, with no change. Should the report mark them too?
+13. **Undoing a month-end upgrade a day later costs a whole month.** After `2025-01-01,Basic,10`,
+    asking for `Pro,40` on April 30 and `Basic,10` on May 1 costs $150.00, against Alder's $121.00.
+    A day earlier, the same two rows cost $121.00. The upgrade began on May 1, so the undo waits.
+14. **The check uses legacy/ as it was at the last build.** In a copy, I changed Alder's rounding,
+    and the program still said that both settings match until I built it again. README.md says
+    that it tests the functions in legacy/, and not that they're copied.
