@@ -823,3 +823,54 @@ test "a change that's undone by a repeat costs nothing, and the repeat is still 
 
     """)
 }
+
+test "two stray quotes that take in other rows refuse the file" {
+  (file, line) = each(
+    (
+      """
+        company,customer,date,plan,price,note
+        alder,a,2025-01-01,Pro,40,"urgent
+        alder,a,2026-04-16,Basic,10,
+        alder,b,2025-01-01,Pro,40,screen 27"
+
+        """,
+      2,
+    ),
+    (
+      """
+        note,customer,date,plan,price,company
+        "two
+        lines",a,2025-01-01,Pro,40,alder
+        "urgent,b,2025-01-01,Solo,3.49,birch
+        screen 27",c,2025-01-01,Duo,4.49,birch
+
+        """.replace("\n", "\r\n"),
+      4,
+    ),
+  )
+  save_export(file)
+  expect run_with("--histories export.csv {each("", "--csv")}") == 2 and Stdout.out == ""
+  expect Stderr.bytes == "prorate: line {line}: a quote seems to run on into another row\n"
+}
+
+test "other notes may span lines, and mention a company" {
+  save_export("""
+    memo,company,customer,date,plan,price,note
+    "called twice,
+    no answer",alder,a,2025-01-01,Pro,40,
+    ,alder,a,2026-04-16,Basic,10,"asked about birch,
+    then stayed with alder, on Basic"
+    "one
+    two",birch,b,2025-01-01,Solo,3.49,"three
+
+    four"
+
+    """)
+  expect run_with("--histories export.csv --csv") == 0
+  expect Stdout.out == """
+    company,customer,old,new,change,worst_month,worst_increase
+    alder,a,225.00,240.00,15.00,2026-04,15.00
+    birch,b,41.88,41.88,0.00,,
+
+    """
+}
