@@ -143,3 +143,88 @@ test "one changed byte never loses a row" (at: Size, byte: u8) {
   rows = read(file) catch _ { return }
   expect rows.size == 3
 }
+
+table Ending | characters: Str {
+  lf         | "\n"
+  crlf       | "\r\n"
+}
+
+// A note as a careless exporter writes it, with nothing escaped.
+table Note   | written: Str {
+  empty      | ""
+  opening    | "\"urgent"
+  closing    | "screen 27\""
+  lone_quote | "\""
+  two_lines  | "\"one,\ntwo\""
+}
+
+type Column = Int where 0 <= it < 6
+
+// The last column is the note, until they're all moved left by `turn`.
+fn turned(cells: List<Text>, turn: Column) -> Text { (cells[turn..] + cells[..turn]).join(",") }
+
+test "whatever quotes its notes have, a file gives all of its rows or is refused" (
+  noted: List<(Company, Note)>,
+  turn: Column,
+  ending: Ending,
+) {
+  // In a long list, some quote is nearly always malformed, so each short stretch is a file.
+  for start in 0..noted.size {
+    var lines: List<Text> = [turned(["company", "customer", "date", "plan", "price", "note"], turn)]
+    var written = List<Row>()
+    for index, (company, note) in noted[start..].first_items(3) {
+      lines.push(turned([company.name, "{index}", "2026-04-16", "Basic", "10", note.written], turn))
+      written.push(Row { ..good_row, id: Id { company, name: "{index}" } })
+    }
+
+    rows = read(lines.join(ending.characters)) catch _ { continue }
+    expect rows == written
+  }
+}
+
+table Piece | written: Str    | is_company: Bool {
+  alder     | "alder"         | true
+  birch     | "birch"         | true
+  capital   | "Alder"         | false
+  spaced    | " birch"        | false
+  longer    | "alders"        | false
+  quoted    | "\"\"alder\"\"" | false
+  with_cr   | "birch\r "      | false
+  empty     | ""              | false
+}
+
+test "a note that spans lines is bad just if a second line has a company between commas" (
+  inner: List<List<Piece>>,
+  turn: Column,
+  ending: Ending,
+) {
+  lines = inner.map(pieces => pieces.map(piece => piece.written).join(",") + ending.characters)
+  note = "\"from{ending.characters}{lines.join("")}to\""
+  file = [
+    turned(["company", "customer", "date", "plan", "price", "note"], turn),
+    "",
+    turned(["alder", "1", "2026-04-16", "Basic", "10", note], turn),
+  ].join(ending.characters)
+
+  if inner.any(pieces => pieces.any(piece => piece.is_company)) {
+    expect blamed_lines(file) == [3]
+  } else {
+    expect read(file) == [good_row]
+  }
+}
+
+test "one line may name a company any number of times" {
+  expect read("note,{header}\"a,alder,birch,b\",{good_line}") == [good_row]
+  expect read("note,{header}\"a\n,alder,birch,b\",{good_line}") == [good_row]
+}
+
+test "a stray quote in the header can't take in two rows" {
+  expect blamed_lines("company,customer,date,plan,price,\"note\n{good_line}{good_line.trim()},27\"")
+    == [1]
+}
+
+test "a row that takes in others is named among the other bad rows" {
+  row = good_line.trim()
+  file = "{header.trim()},note\nbad\n{row},\"a\n{row},b\"\n{row},\"c\n{row},\"d\n{row},e\"\nbad\n"
+  expect blamed_lines(file) == [2, 3, 5, 6, 8]
+}
