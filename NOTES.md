@@ -60,8 +60,10 @@ This has an answer for now, which the owner should confirm.
   two customers, and a line of only spaces is a bad row.
 - A price is digits, with perhaps a point and one or two more. `.5`, `5.`, `+5`, `1e3` and `3.490`
   are refused.
-- An ignored column may be named twice, and its fields may span lines. A bad row is named by the
-  line on which it starts, with one reason. No refusal quotes the file.
+- An ignored column may be named twice. A bad row is named by the line on which it starts, with one
+  reason. No refusal quotes the file.
+- The rule about stray quotes (see README.md) covers the header too. The lines that such a row took
+  in aren't checked as rows of their own.
 - A row is a repeat if any earlier one has the same company, customer, date, plan and price, with
   prices compared as amounts. Repeats are skipped before the opening plan and the habit are found,
   except for the undo in question 1. Each copy of a bad row is named by its own line.

@@ -139,11 +139,25 @@ fn Records.next(edit self) -> Bool {
     }
 
     match step {
+      :row if holds_several_rows(@reader.raw_lines()) => {
+        fail Fault { reason: "a quote seems to run on into another row" }
+      }
       :row => return true
       :need_input => {}
       :invalid(kind) => fail Fault { reason: "{kind.message()}" }
     }
   }
+}
+
+// Two stray quotes make one field of all that's between them, which is valid CSV. What tells that
+// from a real note is that each row had a company of its own.
+fn holds_several_rows(record: [u8]) -> Bool {
+  lines = record.lines()
+  lines.size > 1 and lines.count(names_company) > 1
+}
+
+fn names_company(line: [u8]) -> Bool {
+  line.split(',').any(piece => Company.all.any(company => piece == company.name.bytes))
 }
 
 // Names the line on which the current record starts. An empty file has no record, and is line 1.
