@@ -874,3 +874,83 @@ test "other notes may span lines, and mention a company" {
 
     """
 }
+
+test "a customer who joins on January 1 opens on that day's last row" {
+  save_export("""
+    company,customer,date,plan,price
+    alder,gone,2026-01-01,Pro,40
+    alder,gone,2026-01-01,No plan,0
+    alder,down,2026-01-01,Max,90
+    alder,down,2026-01-01,Basic,10
+    alder,up,2026-01-01,Basic,10
+    alder,up,2026-01-01,Max,90
+    alder,held,2025-12-31,Max,90
+    alder,held,2026-01-01,Basic,10
+    alder,next,2026-01-01,Pro,40
+    alder,next,2026-01-02,No plan,0
+    birch,gone,2026-01-01,Duo,4.49
+    birch,gone,2026-01-01,No plan,0
+
+    """)
+  expect run_with("--histories export.csv --csv") == 0
+  expect Stdout.out == """
+    company,customer,old,new,change,worst_month,worst_increase
+    alder,down,120.00,120.00,0.00,,
+    alder,gone,0.00,0.00,0.00,,
+    alder,held,120.00,200.00,80.00,2026-01,80.00
+    alder,next,1.33,40.00,38.67,2026-01,38.67
+    alder,up,1080.00,1080.00,0.00,,
+    birch,gone,0.00,0.00,0.00,,
+
+    """
+}
+
+// The policy and the bills in a statement, for somebody who goes from Basic to Pro on April 16.
+fn upgrade_in_april(year: Int) -> Text {
+  """
+
+    Common policy: real days, each bill rounded once,
+      upgrades from the next day, downgrades from the next month.
+
+    alder-a upgrades, and starts on Basic ($10.00).
+    Old rules: thirty-day months, each credit and charge rounded,
+      upgrades at once, downgrades at once.
+
+    Month        Old      New  Change
+    {year}-01   $10.00   $10.00   $0.00
+    {year}-02   $10.00   $10.00   $0.00
+    {year}-03   $10.00   $10.00   $0.00
+    {year}-04   $25.00   $24.00  -$1.00
+    {year}-05   $40.00   $40.00   $0.00
+    {year}-06   $40.00   $40.00   $0.00
+    {year}-07   $40.00   $40.00   $0.00
+    {year}-08   $40.00   $40.00   $0.00
+    {year}-09   $40.00   $40.00   $0.00
+    {year}-10   $40.00   $40.00   $0.00
+    {year}-11   $40.00   $40.00   $0.00
+    {year}-12   $40.00   $40.00   $0.00
+    Total    $375.00  $374.00  -$1.00
+
+    """
+}
+
+test "none of their rows of January 1 is a request, or counts toward their habit" {
+  save_export("""
+    company,customer,date,plan,price
+    alder,a,2028-04-16,Pro,40
+    alder,a,2028-01-01,Basic,10
+    alder,a,2028-01-01,Max,90
+    alder,a,2028-01-01,Basic,10
+
+    """)
+  expect run_with("--histories export.csv --year 2028 --show alder-a") == 0
+  expect Stdout.out == """
+    Both settings match their old Python functions to the cent on 6,401 histories.
+    Rows: 4 read, 0 after 2028, 1 repeated.
+    {upgrade_in_april(2028)}
+    2028-04-16 asks for Pro ($40.00)
+      old: Basic 1-15, Pro 16-30
+      new: Basic 1-16, Pro 17-30
+
+    """
+}
