@@ -95,17 +95,25 @@ pub spec fn is_made_from(customer: Customer, rows: [Row], year: time.Year) -> Bo
 }
 
 spec fn opens_on_new_year(rows: [Row], year: time.Year) -> Bool {
-  rows.first() is some(row) and row.date.year == year and row.date.month == 1 and row.date.day == 1
+  rows.first() is some(row) and is_new_year(row.date, year)
 }
 
-// Every row of the year is a request, unless it's the opening plan.
+spec fn is_new_year(date: time.Date, year: time.Year) -> Bool {
+  date.year == year and date.month == 1 and date.day == 1
+}
+
+// Every row of the year is a request, except those of January 1 if the customer has no earlier one.
+spec fn is_request(date: time.Date, rows: [Row], year: time.Year) -> Bool {
+  date.year >= year and not (is_new_year(date, year) and opens_on_new_year(rows, year))
+}
+
 pub spec fn asked_in(year: time.Year, rows: [Row]) -> [Row] {
-  if opens_on_new_year(rows, year) { rows[1..] } else { rows.filter(row => row.date.year >= year) }
+  rows.filter(row => is_request(row.date, rows, year))
 }
 
 spec fn opening_plan(rows: [Row], year: time.Year) -> Plan {
-  if opens_on_new_year(rows, year) { return rows[0].plan }
-  rows.last_where(row => row.date.year < year)?.plan else Plan { name: "No plan", price: 0 }
+  rows.last_where(row => not is_request(row.date, rows, year))?.plan
+    else Plan { name: "No plan", price: 0 }
 }
 
 pub spec fn requests_in(period: time.YearMonth, rows: [Row]) -> [Request] {

@@ -28,8 +28,9 @@ test "a customer opens on their last row before the year" {
   expect story([("2026-01-01", large), ("2025-01-01", small)]) == "Small, 2026-01-01 Large"
 }
 
-test "failing that, they open on their first row if it's dated January 1" {
-  expect story([("2026-01-01", large), ("2026-01-01", small)]) == "Large, 2026-01-01 Small"
+test "failing that, they open on their last row of January 1" {
+  expect story([("2026-01-01", large), ("2026-01-01", small)]) == "Small"
+  expect story([("2026-01-01", large), ("2026-01-02", small)]) == "Large, 2026-01-02 Small"
   expect story([("2026-01-02", large)]) == "No plan, 2026-01-02 Large"
   expect story([("2026-02-01", large)]) == "No plan, 2026-02-01 Large"
 }
@@ -45,7 +46,8 @@ test "a habit compares each request with the price that was wanted before it" {
     == :same_price
   expect only([("2026-01-01", small)]).habit == :same_price
   expect only([("2026-01-02", small)]).habit == :growing
-  expect only([("2026-01-01", large), ("2026-01-01", small)]).habit == :shrinking
+  expect only([("2026-01-01", large), ("2026-01-01", small)]).habit == :same_price
+  expect only([("2025-12-31", large), ("2026-01-01", small)]).habit == :shrinking
 
   // Medium is cheaper than the plan in force, but dearer than the one that's waiting.
   expect only([("2025-05-01", large), ("2026-05-01", small), ("2026-05-02", medium)]).habit
@@ -61,8 +63,7 @@ test "repeats are skipped before the opening plan and the habit are found" {
 
 test "an undo still counts when it repeats a row from before the year, or the opening plan" {
   expect story([small, large, small].map(plan => ("2025-06-01", plan))) == "Small"
-  expect story([small, large, small].map(plan => ("2026-01-01", plan)))
-    == "Small, 2026-01-01 Large, 2026-01-01 Small"
+  expect story([small, large, small].map(plan => ("2026-01-01", plan))) == "Small"
 }
 
 test "customers come in the byte order of their ids" {
@@ -125,8 +126,9 @@ fn modeled(rows: [Row], id: Id) -> Customer? {
   var wanted: Plan? = none, first_plan = Plan { name: "No plan", price: 0 }
   var requests = List.filled(12, List<Request>()), moves = List<history.Usd>()
   for date in dates.filter(date => date < "2027") {
+    is_opening = date < "2026" or (wanted is none and date == "2026-01-01")
     for own in made_once(rows.filter(own => (own.id == id and "{own.date}" == date))) {
-      if date < "2026" or (wanted is none and date == "2026-01-01") {
+      if is_opening {
         first_plan = own.plan
       } else {
         requests[own.date.month - 1].push(Request { day: own.date.day, plan: own.plan })
@@ -213,6 +215,21 @@ test "skipping repeats changes no bill under the common policy" (
   })
 
   expect common_bills(rows, company) == common_bills(unskipped, company)
+}
+
+fn last_of_each_date(rows: [Row]) -> List<Row> {
+  var last = Map<(Id, time.Date), Row>()
+  for own in rows { last[(own.id, own.date)] = own }
+  last.values()
+}
+
+test "under the common policy, only a customer's last row of each date affects their bills" (
+  sketches: List<RowSketch>,
+  bursts: List<Burst>,
+  company: Company,
+) {
+  rows = sketched(sketches) + repetitive(bursts)
+  expect common_bills(rows, company) == common_bills(last_of_each_date(rows), company)
 }
 
 // A sort that isn't stable may still seem so on a short list.
