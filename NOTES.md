@@ -32,6 +32,7 @@ This has an answer for now, which the owner should confirm.
     their settings on that customer's history.
 11. Writing a row twice in succession changes nothing but the `Rows:` line.
 12. In a file with no repeats, no row is skipped and the `Rows:` line doesn't mention them.
+13. Under the common policy, only my last row of each date affects my new bills, January 1 included.
 
 ## Other rules
 ### Billing
@@ -67,8 +68,6 @@ This has an answer for now, which the owner should confirm.
 - A row is a repeat if any earlier one has the same company, customer, date, plan and price, with
   prices compared as amounts. Repeats are skipped before the opening plan and the habit are found,
   except for the undo in question 1. Each copy of a bad row is named by its own line.
-- A customer opens the year on their last row before it. Failing that, their first row is their
-  opening plan, and not a request, if it's dated January 1. Otherwise they open on `No plan`.
 - Later years' rows have no effect, and someone with only those is left out. Someone who cancelled
   before the year is still counted, with bills of $0.00.
 - A real customer's habit comes from comparing each of the year's requests with the price that they

@@ -85,7 +85,8 @@ fn opening_count(rows: [Row], year: time.Year) -> Int {
   claim 0 <= result <= rows.size
   claim if are_oldest_first(rows) { rows[result..] == export_rules.asked_in(year, rows) }
 
-  if rows.first()?.date == time.Date { year, month: 1, day: 1 } { return 1 }
+  new_year = time.Date { year, month: 1, day: 1 }
+  if rows.first()?.date == new_year { return rows.partition_point(row => row.date <= new_year) }
   rows.partition_point(row => row.date.year < year)
 }
 
