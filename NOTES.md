@@ -1,7 +1,7 @@
 # Notes
 
 ## Open questions
-This has an answer for now, which the owner should confirm.
+These have an answer for now, which the owner should confirm.
 
 1. **Should a repeat be skipped when it undoes a change?** A customer asks for Pro ($40), Max ($90)
    and Pro again, all on April 16. The third row is a repeat, but skipping it would bill them for
@@ -10,6 +10,9 @@ This has an answer for now, which the owner should confirm.
    `--show` lists it. If that row was really a late retry, they're billed for Pro though they wanted
    Max, since the five columns can't tell the two apart. The alternative is to skip it, and make an
    exception to rule 4.
+2. **Does `os._exit` count as asking to exit?** For now it doesn't. It ends Python's process on the
+   spot, so the command exits with 101, as it does for a crash, and prints nothing of the customer.
+   `sys.exit` and `SystemExit` count as errors, and give 1.
 
 ## Rules that must always hold
 1. Alder's setting bills what Alder's old function billed, to the cent, on every tested history.
@@ -29,7 +32,7 @@ This has an answer for now, which the owner should confirm.
 9. Reordering a file's rows changes no answer, so long as each customer's rows of one date keep
    their order.
 10. Nothing about a real customer is printed, in any form, until both old functions have matched
-    their settings on that customer's history.
+    their settings on that customer's history, even if one prints or exits.
 11. Writing a row twice in succession changes nothing but the `Rows:` line.
 12. In a file with no repeats, no row is skipped and the `Rows:` line doesn't mention them.
 13. Under the common policy, only my last row of each date affects my new bills, January 1 included.
@@ -78,6 +81,7 @@ This has an answer for now, which the owner should confirm.
 - `repeated` counts the whole file's repeats up to the end of the billed year, even under `--show`.
   Three copies are two repeats. `read` includes them, and a later year's row counts only as `after`.
 - If the check fails on a real customer, the message has no id, line number, history or error text.
+- Any other `BaseException` from an old function, or a bill that isn't a number, counts as an error.
 - A made-up customer's history depends only on the seed and their id, and not on `--customers`.
 - "Pays more" compares the totals for the whole year. Equal increases are listed by number for
   made-up customers, and in the byte order of the ids for real ones.

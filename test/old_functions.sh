@@ -53,3 +53,8 @@ done
 run 1 --customers 1
 echo "prorate: an old function failed: RuntimeError: stopped by SystemExit('made up')" | diff - errors
 test ! -s output
+
+# The build still says what's wrong with a file that can't be loaded.
+echo 'import no_such_module' >> legacy/birch.py
+if stet build src/main.stet --dev -o broken > errors 2>&1; then exit 1; fi
+grep -q "No module named 'no_such_module'" errors
