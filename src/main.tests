@@ -954,3 +954,45 @@ test "none of their rows of January 1 is a request, or counts toward their habit
 
     """
 }
+
+test "the report shows an invisible mark in an id, so it isn't taken for another customer's" {
+  save_export("""
+    company,customer,date,plan,price
+    alder,C17,2025-01-01,Basic,10
+    alder,C17\u{200e},2025-01-01,Pro,40
+    alder,C17\u{200e},2026-04-16,Basic,10
+    alder,\u{200f}C18,2025-01-01,Pro,40
+    alder,\u{200f}C18,2026-04-21,Basic,10
+    alder,C\u{61c}19,2025-01-01,Pro,40
+    alder,C\u{61c}19,2026-04-26,Basic,10
+
+    """)
+  expect run_with("--histories export.csv") == 0
+  expect Stdout.out == """
+    Both settings match their old Python functions to the cent on 6,404 histories.
+    Rows: 7 read, 0 after 2026.
+
+    Common policy: real days, each bill rounded once,
+      upgrades from the next day, downgrades from the next month.
+
+    Alder's customers in 2026
+    Old rules: thirty-day months, each credit and charge rounded,
+      upgrades at once, downgrades at once.
+
+    Paying more: 3 of 4, by $30.00 in all.
+    Paying less: 0, by $0.00 in all.
+
+    A customer who       More  Same  Less      Old      New   Change
+    never changes price     0     1     0  $120.00  $120.00    $0.00
+    downgrades              3     0     0  $690.00  $720.00  +$30.00
+    Everyone                3     1     0  $810.00  $840.00  +$30.00
+
+    Largest increases  Habit           Old      New   Change
+    alder-C17\u{fffd}         downgrades  $225.00  $240.00  +$15.00
+    alder-\u{fffd}C18         downgrades  $230.00  $240.00  +$10.00
+    alder-C\u{fffd}19         downgrades  $235.00  $240.00   +$5.00
+
+    Birch has no customers in 2026.
+
+    """
+}
