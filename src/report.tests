@@ -90,6 +90,22 @@ test "no name can send an escape to the terminal" {
   expect not text.contains("\u{1b}") and text.count("alder-\u{fffd}[2J") == 2
 }
 
+test "the report and a statement spell an id alike, and drop no character, whichever it has" {
+  plane = each(0..17)
+  var name = ""
+  for code in plane * 0x10000..(plane + 1) * 0x10000 {
+    if Char.of(u32(code)) is some(character) { name.push_char(character) }
+  }
+
+  id = Id { company: :alder, name }
+  customer = Customer { id, habit: :shrinking, history: two_months(large, april, [(16, small)]) }
+
+  (shown, _) = statement(customer, policy.common).cut_text(" downgrades, and starts on ")
+  listed = side(:alder, 2026, [Outcome.of(customer, policy.common)], 1)
+  expect shown.char_count() == "{id}".char_count()
+  expect listed.contains("\n{shown}  downgrades  ")
+}
+
 test "a statement shows each month, and which plan each day was on" {
   history = two_months(medium, april, [(1, large), (16, small)])
   customer = Customer { id: Id { company: :alder, name: "3" }, habit: :borrowing, history }
