@@ -36,6 +36,7 @@ These have an answer for now, which the owner should confirm.
 11. Writing a row twice in succession changes nothing but the `Rows:` line.
 12. In a file with no repeats, no row is skipped and the `Rows:` line doesn't mention them.
 13. Under the common policy, only my last row of each date affects my new bills, January 1 included.
+14. The report and `--show` spell a customer's id the same way.
 
 ## Other rules
 ### Billing
@@ -88,4 +89,6 @@ These have an answer for now, which the owner should confirm.
 - `--csv` lists everyone in that order, whatever `--top` is. The worst month is the one whose bill
   rises most, and the earliest on a tie, even for a customer who pays less over the year.
 - `--csv` doesn't guard against formulas: a name such as `=1+1` is written as the export has it.
-- The report and `--show` print a control character in a name as U+FFFD. `--csv` keeps it.
+- The report and `--show` print a control character or a direction mark in a name as U+FFFD, so ids
+  that differ only in which of those they have look alike. `--csv`, the order of customers and the id
+  that's given to `--show` all use the name as the export has it.

@@ -70,7 +70,8 @@ fn tally_row(title: Str, tally: Tally) -> List<Text> {
 fn by_customer(outcomes: [Outcome]) -> Text {
   var rows: List<List<Text>> = [["Largest increases", "Habit", "Old", "New", "Change"]]
   for outcome in outcomes {
-    rows.push(["{outcome.id}", outcome.habit.description] + amounts(outcome.before, outcome.after))
+    id = printable("{outcome.id}")
+    rows.push([id, outcome.habit.description] + amounts(outcome.before, outcome.after))
   }
 
   unicode.format_table(rows, [:left, :left, :right, :right, :right])
@@ -121,7 +122,8 @@ fn spans(invoice: Invoice) -> Text {
   printable(parts.join(", "))
 }
 
-// A name from an export mustn't act on the terminal. `format_table` does the same for its cells.
+// A name from an export mustn't act on the terminal. One in a table needs this too, since
+// `format_table` drops invisible direction marks, which could leave another customer's id.
 fn printable(line: Str) -> Text { printf.replace_control_chars(line) }
 
 // Returns the cells for the columns Old, New and Change.
