@@ -996,3 +996,41 @@ test "the report shows an invisible mark in an id, so it isn't taken for another
 
     """
 }
+
+test "a repeat that undoes a change of name puts the customer back on their plan" {
+  save_export("""
+    company,customer,date,plan,price
+    alder,a,2025-01-01,Basic,10
+    alder,a,2026-04-16,Pro,40
+    alder,a,2026-04-16,Twin,40
+    alder,a,2026-04-16,Pro,40
+
+    """)
+  expect run_with("--histories export.csv --show alder-a") == 0
+  expect Stdout.out == """
+    Both settings match their old Python functions to the cent on 6,401 histories.
+    Rows: 4 read, 0 after 2026, 1 repeated.
+    {upgrade_in_april(2026)}
+    2026-04-16 asks for Pro ($40.00)
+    2026-04-16 asks for Twin ($40.00)
+    2026-04-16 asks for Pro ($40.00)
+      old: Basic 1-15, Pro 16-30
+      new: Basic 1-16, Pro 17-30
+
+    """
+}
+
+test "such a repeat from before the year gives the opening plan" {
+  save_export("""
+    company,customer,date,plan,price
+    birch,b,2025-04-16,Duo,4.49
+    birch,b,2025-04-16,Pair,4.49
+    birch,b,2025-04-16,Duo,4.49
+    birch,b,2025-04-16,Duo,4.49
+
+    """)
+  expect run_with("--histories export.csv --show birch-b") == 0
+  expect Stdout.out.contains("\nRows: 4 read, 0 after 2026, 2 repeated.\n")
+  expect Stdout.out.contains("\nbirch-b never changes price, and starts on Duo ($4.49).\n")
+  expect Stdout.out.ends_with("\nTotal    $53.88  $53.88   $0.00\n")
+}
