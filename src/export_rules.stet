@@ -39,15 +39,15 @@ pub spec fn are_kept_from(kept: [Row], own: [Row]) -> Bool {
   every date: time.Date { dated(date, kept) == without_repeats(dated(date, own)) }
 }
 
-// Of one date's rows, the last is kept even as a repeat, if the date would end on another price.
+// Of one date's rows, the last is kept even as a repeat, if the date would end on another plan.
 pub spec fn without_repeats(rows: [Row]) -> [Row] {
   claim every row: Row { result.has(row) == rows.has(row) }
 
   once = first_copies(rows)
-  if closing_price(once) == closing_price(rows) { once } else { once + rows[rows.size - 1..] }
+  if closing_plan(once) == closing_plan(rows) { once } else { once + rows[rows.size - 1..] }
 }
 
-pub spec fn closing_price(rows: [Row]) -> Usd? { rows.last()?.plan.price }
+pub spec fn closing_plan(rows: [Row]) -> Plan? { rows.last()?.plan }
 
 // The rows that don't equal an earlier one.
 pub spec fn first_copies(rows: [Row]) -> [Row] {

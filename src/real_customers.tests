@@ -109,12 +109,11 @@ fn repetitive(bursts: [Burst]) -> List<Row> {
   })
 }
 
-// One date's rows without their repeats, unless the last is needed to end on the right price.
+// One date's rows without their repeats, unless the last is needed to end on the right plan.
 fn made_once(rows: [Row]) -> List<Row> {
   var once = List<Row>()
   for index, own in rows {
-    is_undo =
-      index == rows.size - 1 and index > 0 and own.plan.price != once[once.size - 1].plan.price
+    is_undo = index == rows.size - 1 and index > 0 and own.plan != once[once.size - 1].plan
     if is_undo or not rows[..index].has(own) { once.push(own) }
   }
 
@@ -230,6 +229,22 @@ test "under the common policy, only a customer's last row of each date affects t
 ) {
   rows = sketched(sketches) + repetitive(bursts)
   expect common_bills(rows, company) == common_bills(last_of_each_date(rows), company)
+}
+
+test "each month opens on the plan in the customer's last row before it" (
+  bursts: List<Burst>,
+  company: Company,
+) {
+  rows = repetitive(bursts)
+  for found in billed(rows, company, 2026) {
+    ordered = rows.filter(own => own.id == found.id).sorted_by(own => own.date)
+    for index, lived in model.months(found.history, policy.common) {
+      first_day = time.Date { year: 2026, month: index + 1, day: 1 }
+      if ordered.last_where(own => own.date < first_day) is some(latest) {
+        expect lived.opening == latest.plan
+      }
+    }
+  }
 }
 
 // A sort that isn't stable may still seem so on a short list.

@@ -7,9 +7,9 @@ import ./export_rules
 pub fn skip(rows: [Row]) -> List<Row> {
   claim result == export_rules.without_repeats(rows)
 
-  // No request is lost or made up, and nobody is left on a price that they had moved away from.
+  // No request is lost or made up, and nobody is left on a plan that they had moved away from.
   claim every row: Row { result.has(row) == rows.has(row) }
-  claim result.last()?.plan.price == rows.last()?.plan.price
+  claim result.last()?.plan == rows.last()?.plan
 
   var seen = Set<Row>(), kept = List<Row>()
   for done, row in rows {

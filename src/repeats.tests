@@ -28,6 +28,6 @@ test "a repeat that undoes a change of price is kept, once" {
   expect kept_of([large, small, medium, large, small]) == [large, small, medium, small]
 }
 
-test "one that undoes only a change of name is skipped, since that costs nothing" {
-  expect kept_of([small, twin, small]) == [small, twin]
+test "so is one that undoes only a change of name" {
+  expect kept_of([small, twin, small]) == [small, twin, small]
 }
