@@ -1,16 +1,9 @@
 # Notes
 
 ## Open questions
-These have an answer for now, which the owner should confirm.
+This has an answer for now, which the owner should confirm.
 
-1. **Should a repeat be skipped when it undoes a change?** A customer asks for Pro ($40), Max ($90)
-   and Pro again, all on April 16. The third row is a repeat, but skipping it would bill them for
-   Max from then on, against rule 4. So we keep a customer's last row of a date if, with the repeats
-   skipped, they'd end that date wanting another price. It's still counted as `repeated`, and
-   `--show` lists it. If that row was really a late retry, they're billed for Pro though they wanted
-   Max, since the five columns can't tell the two apart. The alternative is to skip it, and make an
-   exception to rule 4.
-2. **Does `os._exit` count as asking to exit?** For now it doesn't. It ends Python's process on the
+1. **Does `os._exit` count as asking to exit?** For now it doesn't. It ends Python's process on the
    spot, so the command exits with 101, as it does for a crash, and prints nothing of the customer.
    `sys.exit` and `SystemExit` count as errors, and give 1.
 
@@ -71,7 +64,8 @@ These have an answer for now, which the owner should confirm.
   in aren't checked as rows of their own.
 - A row is a repeat if any earlier one has the same company, customer, date, plan and price, with
   prices compared as amounts. Repeats are skipped before the opening plan and the habit are found,
-  except for the undo in question 1. Each copy of a bad row is named by its own line.
+  except for one that undoes a change (see README.md), which `--show` lists. Each copy of a bad row
+  is named by its own line.
 - Later years' rows have no effect, and someone with only those is left out. Someone who cancelled
   before the year is still counted, with bills of $0.00.
 - A real customer's habit comes from comparing each of the year's requests with the price that they

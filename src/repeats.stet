@@ -19,8 +19,8 @@ pub fn skip(rows: [Row]) -> List<Row> {
     if seen.add(row) { kept.push(row) }
   }
 
-  // In Pro, Max, Pro, the repeat undoes a change. Without it, the customer would pay for Max.
-  if rows.last() is some(final) and kept.last()?.plan.price != final.plan.price { kept.push(final) }
+  // In Pro, Max, Pro, the repeat undoes a change. Without it, the customer would stay on Max.
+  if rows.last() is some(final) and kept.last()?.plan != final.plan { kept.push(final) }
   kept
 }
 
