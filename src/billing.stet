@@ -43,6 +43,13 @@ pub fn invoices(history: History, settings: Policy) -> List<Invoice> {
     )
   }
 
+  // The claim above assumes that `invoice_for` returns. This gives other proofs what it returns.
+  claim every index, invoice in result {
+    first = wanted_after(history.first_plan, history.months[..index])
+    invoice.plans == schedule.daily_plans(first, history.months[index], settings)
+      and invoice.total.units == cents_due(first, invoice.plans, settings)
+  }
+
   var done = List<Invoice>(), opening = history.first_plan
   for billed, month in history.months {
     invariant opening == wanted_after(history.first_plan, history.months[..billed])

@@ -94,7 +94,7 @@ pub spec fn is_made_from(customer: Customer, rows: [Row], year: time.Year) -> Bo
     }
 }
 
-spec fn opens_on_new_year(rows: [Row], year: time.Year) -> Bool {
+pub spec fn opens_on_new_year(rows: [Row], year: time.Year) -> Bool {
   rows.first() is some(row) and is_new_year(row.date, year)
 }
 
@@ -103,7 +103,7 @@ spec fn is_new_year(date: time.Date, year: time.Year) -> Bool {
 }
 
 // Every row of the year is a request, except those of January 1 if the customer has no earlier one.
-spec fn is_request(date: time.Date, rows: [Row], year: time.Year) -> Bool {
+pub spec fn is_request(date: time.Date, rows: [Row], year: time.Year) -> Bool {
   date.year >= year and not (is_new_year(date, year) and opens_on_new_year(rows, year))
 }
 
@@ -111,7 +111,7 @@ pub spec fn asked_in(year: time.Year, rows: [Row]) -> [Row] {
   rows.filter(row => is_request(row.date, rows, year))
 }
 
-spec fn opening_plan(rows: [Row], year: time.Year) -> Plan {
+pub spec fn opening_plan(rows: [Row], year: time.Year) -> Plan {
   rows.last_where(row => not is_request(row.date, rows, year))?.plan
     else Plan { name: "No plan", price: 0 }
 }

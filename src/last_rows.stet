@@ -1,0 +1,241 @@
+// Proves that under the common policy, only a customer's last row of each date affects their bills.
+import time
+import ./billing { wanted_after }
+import ./customers { Customer }
+import ./export { Row }
+import ./export_rules {
+  are_kept_from, are_oldest_first, asked_in, closing_plan, dated, has_rows, is_made_from,
+  is_request, opening_plan, opens_on_new_year, requests_in,
+}
+import ./history { History, Month, Plan, Request }
+import ./policy { common }
+import ./schedule { common_plan_on, daily_plans }
+
+// Both lists have rows on the same dates, and each date's last row asks for the same plan.
+pub spec fn end_alike(a: [Row], b: [Row]) -> Bool {
+  every date: time.Date { closing_plan(dated(date, a)) == closing_plan(dated(date, b)) }
+}
+
+// `a` and `b` are the two customers' own rows, as `real_customers.billed` claims to use them.
+pub proof fn only_last_rows_count(x: Customer, y: Customer, a: [Row], b: [Row], year: time.Year) {
+  require has_rows(x, a, year), has_rows(y, b, year), end_alike(a, b)
+
+  claim billing.invoices(x.history, common) == billing.invoices(y.history, common)
+
+  prove every kept_a: List<Row> {
+    every kept_b: List<Row> {
+      if are_oldest_first(kept_a)
+          and are_kept_from(kept_a, a)
+          and is_made_from(x, kept_a, year)
+          and are_oldest_first(kept_b)
+          and are_kept_from(kept_b, b)
+          and is_made_from(y, kept_b, year) {
+        are_alike(x.history, y.history)
+      }
+    }
+  } by {
+    made_alike(x, y, kept_a, kept_b, year)
+  }
+
+  billed_alike(x.history, y.history)
+}
+
+spec fn last_asked_on(day: Int, requests: [Request]) -> Plan? {
+  requests.last_where(request => request.day == day)?.plan
+}
+
+spec fn days_end_alike(a: Month, b: Month) -> Bool {
+  a.period == b.period and every day: Int {
+    last_asked_on(day, a.requests) == last_asked_on(day, b.requests)
+  }
+}
+
+spec fn are_alike(a: History, b: History) -> Bool {
+  a.first_plan == b.first_plan
+    and a.months.size == b.months.size
+    and every index, month in a.months { days_end_alike(month, b.months[index]) }
+}
+
+// First, such rows make histories that open alike, and whose days end alike.
+proof fn made_alike(x: Customer, y: Customer, a: [Row], b: [Row], year: time.Year) {
+  require are_oldest_first(a), are_oldest_first(b), end_alike(a, b)
+  require is_made_from(x, a, year), is_made_from(y, b, year)
+
+  claim are_alike(x.history, y.history)
+
+  open_alike(a, b, year)
+  prove every index, month in x.history.months {
+    days_end_alike(month, y.history.months[index])
+  } by {
+    prove every day: Int {
+      last_asked_on(day, requests_in(month.period, asked_in(year, a)))
+        == last_asked_on(day, requests_in(month.period, asked_in(year, b)))
+    } by {
+      last_request(day, month.period, asked_in(year, a))
+      last_request(day, month.period, asked_in(year, b))
+      same_day(day, month.period, asked_in(year, a), asked_in(year, b))
+    }
+  }
+}
+
+proof fn open_alike(a: [Row], b: [Row], year: time.Year) {
+  require are_oldest_first(a), are_oldest_first(b), end_alike(a, b)
+
+  claim opening_plan(a, year) == opening_plan(b, year)
+  claim end_alike(asked_in(year, a), asked_in(year, b))
+
+  prove every row in a {
+    any other in b { other.date == row.date }
+  } by {
+    has_date(row, a, b)
+  }
+
+  prove every row in b {
+    any other in a { other.date == row.date }
+  } by {
+    has_date(row, b, a)
+  }
+
+  prove opens_on_new_year(a, year) == opens_on_new_year(b, year)
+  prove every date: time.Date {
+    closing_plan(dated(date, asked_in(year, a))) == closing_plan(dated(date, asked_in(year, b)))
+  } by {
+    asked_on(date, a, year)
+    asked_on(date, b, year)
+  }
+
+  opening_row(a, year)
+  opening_row(b, year)
+}
+
+proof fn asked_on(date: time.Date, rows: [Row], year: time.Year) {
+  claim dated(date, asked_in(year, rows))
+    == if is_request(date, rows, year) { dated(date, rows) } else { [] }
+}
+
+// The opening plan closes the latest date whose rows aren't requests.
+proof fn opening_row(rows: [Row], year: time.Year) {
+  require are_oldest_first(rows)
+
+  claim if rows.last_where(row => not is_request(row.date, rows, year)) is some(latest) {
+    closing_plan(dated(latest.date, rows)) == latest.plan
+      and every row in rows { is_request(row.date, rows, year) or row.date <= latest.date }
+  }
+}
+
+proof fn has_date(row: Row, a: [Row], b: [Row]) {
+  require a.has(row), end_alike(a, b)
+
+  claim any other in b { other.date == row.date }
+
+  prove dated(row.date, a).has(row)
+  prove b.has(dated(row.date, b)[0])
+}
+
+spec fn on_day(day: Int, period: time.YearMonth, rows: [Row]) -> [Row] {
+  rows.filter(row => {
+    row.date.year == period.year and row.date.month == period.month and row.date.day == day
+  })
+}
+
+proof fn last_request(day: Int, period: time.YearMonth, rows: [Row]) {
+  claim last_asked_on(day, requests_in(period, rows)) == closing_plan(on_day(day, period, rows))
+
+  if not rows.is_empty() { last_request(day, period, rows[..rows.size - 1]) }
+}
+
+proof fn same_day(day: Int, period: time.YearMonth, a: [Row], b: [Row]) {
+  require end_alike(a, b)
+
+  claim closing_plan(on_day(day, period, a)) == closing_plan(on_day(day, period, b))
+
+  if (on_day(day, period, a) + on_day(day, period, b)).first() is some(row) {
+    prove on_day(day, period, a) == dated(row.date, a)
+    prove on_day(day, period, b) == dated(row.date, b)
+  }
+}
+
+// Second, such histories have the same invoices.
+proof fn billed_alike(a: History, b: History) {
+  require are_alike(a, b)
+
+  claim billing.invoices(a, common) == billing.invoices(b, common)
+
+  if billing.invoices(a, common) returns from_a {
+    if billing.invoices(b, common) returns from_b {
+      prove every index, invoice in from_a { invoice == from_b[index] } by {
+        wanted_alike(a, b, index)
+        same_plans(wanted_after(a.first_plan, a.months[..index]), a.months[index], b.months[index])
+      }
+    }
+  }
+}
+
+proof fn wanted_alike(a: History, b: History, count: Int) {
+  require are_alike(a, b), 0 <= count <= a.months.size
+
+  claim wanted_after(a.first_plan, a.months[..count])
+    == wanted_after(b.first_plan, b.months[..count])
+
+  if count > 0 {
+    wanted_alike(a, b, count - 1)
+    close_alike(a.months[count - 1], b.months[count - 1])
+  }
+}
+
+proof fn close_alike(a: Month, b: Month) {
+  require days_end_alike(a, b)
+
+  claim a.requests.last()?.plan == b.requests.last()?.plan
+
+  if a.requests.last() is some(final) { prove last_asked_on(final.day, b.requests) == final.plan }
+  if b.requests.last() is some(final) { prove last_asked_on(final.day, a.requests) == final.plan }
+}
+
+proof fn same_plans(opening: Plan, a: Month, b: Month) {
+  require days_end_alike(a, b)
+
+  claim daily_plans(opening, a, common) == daily_plans(opening, b, common)
+
+  prove every day in 1..32 {
+    common_plan_on(day, opening, a.requests) == common_plan_on(day, opening, b.requests)
+  } by {
+    same_plan_on(day, opening, a, b)
+  }
+}
+
+proof fn same_plan_on(day: Int, opening: Plan, a: Month, b: Month) {
+  require day >= 1, days_end_alike(a, b)
+
+  claim common_plan_on(day, opening, a.requests) == common_plan_on(day, opening, b.requests)
+
+  if day == 1 {
+    first_day(opening, a.requests)
+    first_day(opening, b.requests)
+  } else {
+    same_plan_on(day - 1, opening, a, b)
+    next_day(day - 1, opening, a.requests)
+    next_day(day - 1, opening, b.requests)
+  }
+}
+
+proof fn first_day(opening: Plan, requests: [Request]) {
+  claim common_plan_on(1, opening, requests) == opening
+
+  if not requests.is_empty() { first_day(opening, requests[..requests.size - 1]) }
+}
+
+// A day's plan follows from the plan on the day before, and that day's last request.
+proof fn next_day(day: Int, opening: Plan, requests: [Request]) {
+  require every i in 1..requests.size { requests[i - 1].day <= requests[i].day }
+
+  spec held = common_plan_on(day, opening, requests)
+  claim common_plan_on(day + 1, opening, requests)
+    == if last_asked_on(day, requests) is some(asked) and asked.price >= held.price {
+      asked
+    } else {
+      held
+    }
+
+  if not requests.is_empty() { next_day(day, opening, requests[..requests.size - 1]) }
+}
