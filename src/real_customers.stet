@@ -14,9 +14,13 @@ pub fn billed(rows: [Row], company: Company, year: time.Year) -> List<Customer> 
   claim export_rules.are_billed(result, rows, company, year)
 
   by_id = rows_by_id(rows, company, year)
-  by_id.keys().sorted_by(id => id.name[..]).map(id => {
-    customer(id, by_id.get(id) else panic("the id is one of the keys"), year)
-  })
+  ids = by_id.keys().sorted_by(id => id.name[..])
+  made = ids.map(id => customer(id, by_id.get(id) else panic("the id is one of the keys"), year))
+
+  // Without these steps, the proof of the order takes a long search.
+  prove ids.strictly_sorted((a, b) => a.name < b.name)
+  prove made.size == ids.size and every index, id in ids { made[index].id == id }
+  made
 }
 
 fn rows_by_id(rows: [Row], company: Company, year: time.Year) -> Map<Id, List<Row>> {
