@@ -72,7 +72,7 @@ proof fn made_alike(x: Customer, y: Customer, a: [Row], b: [Row], year: time.Yea
         == last_asked_on(day, requests_in(month.period, asked_in(year, b)))
     } by {
       last_request(day, month.period, asked_in(year, a))
-      last_request(day, month.period, asked_in(year, b))
+      last_request(day, month.period, asked_in(year, b))  // The same goes for the other list.
       same_day(day, month.period, asked_in(year, a), asked_in(year, b))
     }
   }
@@ -86,14 +86,10 @@ proof fn open_alike(a: [Row], b: [Row], year: time.Year) {
 
   prove every row in a {
     any other in b { other.date == row.date }
-  } by {
-    has_date(row, a, b)
   }
 
   prove every row in b {
     any other in a { other.date == row.date }
-  } by {
-    has_date(row, b, a)
   }
 
   prove opens_on_new_year(a, year) == opens_on_new_year(b, year)
@@ -101,7 +97,7 @@ proof fn open_alike(a: [Row], b: [Row], year: time.Year) {
     closing_plan(dated(date, asked_in(year, a))) == closing_plan(dated(date, asked_in(year, b)))
   } by {
     asked_on(date, a, year)
-    asked_on(date, b, year)
+    asked_on(date, b, year)  // The same goes for the other list.
   }
 
   opening_row(a, year)
@@ -123,15 +119,6 @@ proof fn opening_row(rows: [Row], year: time.Year) {
   }
 }
 
-proof fn has_date(row: Row, a: [Row], b: [Row]) {
-  require a.has(row), end_alike(a, b)
-
-  claim any other in b { other.date == row.date }
-
-  prove dated(row.date, a).has(row)
-  prove b.has(dated(row.date, b)[0])
-}
-
 spec fn on_day(day: Int, period: time.YearMonth, rows: [Row]) -> [Row] {
   rows.filter(row => {
     row.date.year == period.year and row.date.month == period.month and row.date.day == day
@@ -151,7 +138,7 @@ proof fn same_day(day: Int, period: time.YearMonth, a: [Row], b: [Row]) {
 
   if (on_day(day, period, a) + on_day(day, period, b)).first() is some(row) {
     prove on_day(day, period, a) == dated(row.date, a)
-    prove on_day(day, period, b) == dated(row.date, b)
+    prove on_day(day, period, b) == dated(row.date, b)  // The same goes for the other list.
   }
 }
 
