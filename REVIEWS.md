@@ -1,4 +1,6 @@
 # Reviews
+These describe the program as it was then. Cases 2, 3, 7, 8 and 12 have since been fixed, and the
+owner has decided that the others keep their answers.
 
 ## 2027-01-09, after repeated rows were added
 **No bug found.** I built the program and tried:
