@@ -76,7 +76,7 @@ This has an answer for now, which the owner should confirm.
 - `repeated` counts the whole file's repeats up to the end of the billed year, even under `--show`.
   Three copies are two repeats. `read` includes them, and a later year's row counts only as `after`.
 - If the check fails on a real customer, the message has no id, line number, history or error text.
-- Any other `BaseException` from an old function, or a bill that isn't a number, counts as an error.
+- Anything that an old function raises counts as an error, and so does a bill that isn't a number.
 - A made-up customer's history depends only on the seed and their id, and not on `--customers`.
 - "Pays more" compares the totals for the whole year. Equal increases are listed by number for
   made-up customers, and in the byte order of the ids for real ones.
