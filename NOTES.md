@@ -1,35 +1,24 @@
 # Notes
 
-## Open questions
-This has an answer for now, which the owner should confirm.
-
-1. **Does `os._exit` count as asking to exit?** For now it doesn't. It ends Python's process on the
-   spot, so the command exits with 101, as it does for a crash, and prints nothing of the customer.
-   `sys.exit` and `SystemExit` count as errors, and give 1.
-
 ## Rules that must always hold
 1. Alder's setting bills what Alder's old function billed, to the cent, on every tested history.
    So does Birch's.
-2. Nobody is shown a comparison unless that agreement was tested first, on those same customers,
-   and held.
-3. Under the common policy, each of my days is charged under exactly one plan.
+2. Nobody is compared or shown until that agreement has been tested on those same customers, and has
+   held. Until then nothing about a real customer is printed, in any form, even if an old function
+   prints or exits.
+3. Under the common policy, each of my days is charged under exactly one plan, and a month never
+   costs more than the dearest plan that I was on.
 4. Under the common policy, changes that I undo before they take effect cost me nothing, however
-   many there were.
-5. I'm never charged under a plan before I've asked for it, and under the common policy a month
-   never costs more than the dearest plan that I was on.
+   many there were. Only my last row of each date affects my new bills, January 1 included.
+5. I'm never charged under a plan before I've asked for it.
 6. The comparison counts every customer once, and its totals are the sums of their bills.
 7. The figures under a heading are those of the policy that it names, for the seed that I gave, or
    for my file and year.
-8. I never get figures from part of a file. Each customer who's billed is counted once and, apart
-   from repeats, with all of their rows for the year and nobody else's.
+8. I never get figures from part of a file. Each customer is billed from all of their rows for the
+   year and nobody else's, and only a repeat is ever skipped.
 9. Reordering a file's rows changes no answer, so long as each customer's rows of one date keep
-   their order.
-10. Nothing about a real customer is printed, in any form, until both old functions have matched
-    their settings on that customer's history, even if one prints or exits.
-11. Writing a row twice in succession changes nothing but the `Rows:` line.
-12. In a file with no repeats, no row is skipped and the `Rows:` line doesn't mention them.
-13. Under the common policy, only my last row of each date affects my new bills, January 1 included.
-14. The report and `--show` spell a customer's id the same way.
+   their order. Writing a row twice in succession changes nothing but the `Rows:` line.
+10. The report and `--show` spell a customer's id the same way.
 
 ## Other rules
 ### Billing
