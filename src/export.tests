@@ -1,4 +1,5 @@
-const header = "company,customer,date,plan,price\n"
+import ./samples { header }
+
 const good_line = "alder,1,2026-04-16,Basic,10\n"
 
 const good_row = Row {
@@ -22,7 +23,7 @@ expect read(header + good_line + good_line) == [good_row, good_row]
 
 test "quotes, CRLF, blank lines, a byte-order mark and other columns make no difference" {
   file = each(
-    "company,customer,date,plan,price\nalder,1,2026-04-16,Basic,10",
+    "{header}alder,1,2026-04-16,Basic,10",
     "\u{feff}\"company\",customer,date,plan,price\r\n\r\n\"alder\",1,2026-04-16,Basic,\"10\"\r\n\r\n",
     "\u{feff}\n\n{header}\n\n{good_line}\n",
     "price,note,plan,date,note,,customer,company\n10,\"a,\r\n\n\"\"b\",Basic,2026-04-16,,,1,alder\n",
@@ -219,8 +220,7 @@ test "one line may name a company any number of times" {
 }
 
 test "a stray quote in the header can't take in two rows" {
-  expect blamed_lines("company,customer,date,plan,price,\"note\n{good_line}{good_line.trim()},27\"")
-    == [1]
+  expect blamed_lines("{header.trim()},\"note\n{good_line}{good_line.trim()},27\"") == [1]
 }
 
 test "a row that takes in others is named among the other bad rows" {

@@ -4,6 +4,7 @@ import unix { FakeStderr }
 import ./history { History, Usd }
 import ./model
 import ./old_billing { OldBilling }
+import ./samples { header }
 
 with Env = FakeEnv.new(),
   Fs, Disk, FileInfo, FileControl = FakeDisk.new(),
@@ -11,7 +12,7 @@ with Env = FakeEnv.new(),
   Stderr = FakeStderr.new(),
   Stdout, Console = FakeStdout.new()
 
-test "it says how many histories agreed, and then compares both sides" {
+test "the report says how many histories agreed, and then compares both sides" {
   Env.arguments = ["--customers", "5"]
   expect main() == 0
   expect Stdout.out.starts_with("""
@@ -229,14 +230,16 @@ test "the defaults that --help gives are the ones that are used" {
 
 fn save_export(text: Str) { Fs.files["export.csv"] = copy text.bytes }
 
+// Saves the usual header and then these rows, so the first of them is on line 2.
+fn save_rows(rows: Str) { save_export(header + rows) }
+
 fn run_with(options: Str) -> u8 {
   Env.arguments = options.words().map(word => "{word}")
   main()
 }
 
 test "real customers are compared" {
-  save_export("""
-    company,customer,date,plan,price
+  save_rows("""
     alder,C9,2026-04-16,Basic,10
     birch,C9,2026-06-11,Family,5.49
     alder,C10,2025-11-20,Pro,40.00
@@ -297,8 +300,7 @@ test "real customers are compared" {
 }
 
 test "--show prints a real customer" {
-  save_export("""
-    company,customer,date,plan,price
+  save_rows("""
     alder,AC-7,2026-10-21,Cancelled,0
     alder,AC-7,2026-06-16,Pro,36.00
     alder,AC-7,2026-02-15,Pro,30.00
@@ -355,8 +357,7 @@ test "--show prints a real customer" {
 }
 
 test "--year chooses the year to bill" {
-  save_export("""
-    company,customer,date,plan,price
+  save_rows("""
     alder,1,2026-03-01,Basic,29.00
     alder,1,2028-02-15,Pro,58.00
     alder,2,2027-12-31,Pro,58.00
@@ -449,10 +450,8 @@ test "--csv follows the seed and the policy, and ignores --top" {
   expect Stdout.out == spreadsheet.of(:made_up(7, 20), trial)
 }
 
-const header = "company,customer,date,plan,price\n"
-
 test "a file with no rows has no customers" {
-  save_export(header)
+  save_rows("")
   expect run_with("--histories export.csv") == 0
   expect Stdout.out.contains(" 6,400 histories.\nRows: 0 read, 0 after 2026.\n")
   expect Stdout.out.ends_with(
@@ -462,14 +461,13 @@ test "a file with no rows has no customers" {
 
 test "the first and last years can be billed" {
   year = each(1900, 9999)
-  save_export("{header}birch,1,{year}-12-31,Max,1000000")
+  save_rows("birch,1,{year}-12-31,Max,1000000")
   expect run_with("--histories export.csv --year {year} --show birch-1") == 0
   expect Stdout.out.contains("\n{year}-12  $32,258.06  $0.00  -$32,258.06\n")
 }
 
 test "bad rows are refused, even in another year" {
-  save_export("""
-    company,customer,date,plan,price
+  save_rows("""
     alder,1,2025-02-30,Basic,10.00
 
     alder,2,2026-01-01,Basic,10.00
@@ -485,21 +483,21 @@ test "bad rows are refused, even in another year" {
 }
 
 test "a file that's missing, or fails to be read, is refused" {
-  save_export(header)
+  save_rows("")
   name = each("missing.csv", "export.csv")
   Fs.denied = ["export.csv"]
   expect run_with("--histories {name}") == 2 and Stdout.out == "" and Stderr.bytes.contains(name)
 }
 
 test "--show refuses somebody who isn't billed" {
-  save_export("{header}alder,1,2026-03-01,Basic,29.00\nbirch,3,2029-01-01,Solo,3.49\n")
+  save_rows("alder,1,2026-03-01,Basic,29.00\nbirch,3,2029-01-01,Solo,3.49\n")
   id = each("birch-3", "birch-1", "alder-01", "alder-")
   expect run_with("--histories export.csv --show {id}") == 2 and Stdout.out == ""
   expect Stderr.bytes == "prorate: --show names somebody who isn't billed in 2026\n"
 }
 
 test "options that don't go together are refused, even with their default values" {
-  save_export(header)
+  save_rows("")
   (options, blamed) = each(
     ("--histories export.csv --seed 1", "--seed"),
     ("--histories export.csv --customers 1000", "--customers"),
@@ -528,7 +526,7 @@ Indiscreet is OldBilling {
 }
 
 test "nothing about a real customer is printed if their check fails" {
-  save_export("{header}alder,1,2026-01-01,Basic,10\nbirch,2,2026-01-01,Secret,3.49\n")
+  save_rows("alder,1,2026-01-01,Basic,10\nbirch,2,2026-01-01,Secret,3.49\n")
   (raises, options, problem) = each(
     (false, "", "Birch's setting doesn't match its old function"),
     (false, "--csv", "Birch's setting doesn't match its old function"),
@@ -594,7 +592,7 @@ test "repeats are skipped and counted, however they're written" {
     """
 }
 
-test "a later year's repeats count once that year is billed" {
+test "a later year's repeats are counted when that year is billed" {
   save_export(retried)
   expect run_with("--histories export.csv --year 2027") == 0
   expect Stdout.out == """
@@ -641,8 +639,7 @@ test "--csv skips repeats, and prints no count" {
 }
 
 test "--show lists a repeated request once, and counts the whole file's repeats" {
-  save_export("""
-    company,customer,date,plan,price
+  save_rows("""
     alder,C17,2026-04-16,Pro,40
     alder,C17,2025-11-20,Basic,10
     alder,C17,2026-09-21,Basic,10
@@ -690,8 +687,7 @@ test "--show lists a repeated request once, and counts the whole file's repeats"
 }
 
 test "rows that differ in any of the five columns aren't repeats" {
-  save_export("""
-    company,customer,date,plan,price
+  save_rows("""
     alder,7,2025-06-01,Basic,10
     alder,7,2026-04-16,Pro,40
     birch,7,2026-04-16,Pro,40
@@ -749,8 +745,7 @@ test "rows that differ in any of the five columns aren't repeats" {
 }
 
 test "a repeat of the opening plan isn't a request" {
-  save_export("""
-    company,customer,date,plan,price
+  save_rows("""
     birch,new,2026-01-01,Duo,4.49
     birch,new,2026-01-01,Duo,4.49
 
@@ -786,8 +781,7 @@ test "a repeat of the opening plan isn't a request" {
 }
 
 test "each copy of a bad row is named by its own line" {
-  save_export("""
-    company,customer,date,plan,price
+  save_rows("""
     alder,1,2026-02-30,Basic,10
     alder,2,2026-01-01,Basic,10
     alder,1,2026-02-30,Basic,10
@@ -802,8 +796,7 @@ test "each copy of a bad row is named by its own line" {
 }
 
 test "a change that's undone by a repeat costs nothing, and the repeat is still counted" {
-  save_export("""
-    company,customer,date,plan,price
+  save_rows("""
     alder,1,2025-01-01,Basic,10
     alder,1,2026-04-16,Pro,40
     alder,1,2026-04-16,Max,90
@@ -853,7 +846,7 @@ test "two stray quotes that take in other rows refuse the file" {
   expect Stderr.bytes == "prorate: line {line}: a quote seems to run on into another row\n"
 }
 
-test "other notes may span lines, and mention a company" {
+test "a note that takes in no other row may span lines, and mention a company" {
   save_export("""
     memo,company,customer,date,plan,price,note
     "called twice,
@@ -876,8 +869,7 @@ test "other notes may span lines, and mention a company" {
 }
 
 test "a customer who joins on January 1 opens on that day's last row" {
-  save_export("""
-    company,customer,date,plan,price
+  save_rows("""
     alder,gone,2026-01-01,Pro,40
     alder,gone,2026-01-01,No plan,0
     alder,down,2026-01-01,Max,90
@@ -934,9 +926,8 @@ fn upgrade_in_april(year: Int) -> Text {
     """
 }
 
-test "none of their rows of January 1 is a request, or counts toward their habit" {
-  save_export("""
-    company,customer,date,plan,price
+test "a new customer's rows of January 1 aren't requests, and don't count toward their habit" {
+  save_rows("""
     alder,a,2028-04-16,Pro,40
     alder,a,2028-01-01,Basic,10
     alder,a,2028-01-01,Max,90
@@ -956,8 +947,7 @@ test "none of their rows of January 1 is a request, or counts toward their habit
 }
 
 test "the report shows an invisible mark in an id, so it isn't taken for another customer's" {
-  save_export("""
-    company,customer,date,plan,price
+  save_rows("""
     alder,C17,2025-01-01,Basic,10
     alder,C17\u{200e},2025-01-01,Pro,40
     alder,C17\u{200e},2026-04-16,Basic,10
@@ -998,8 +988,7 @@ test "the report shows an invisible mark in an id, so it isn't taken for another
 }
 
 test "a repeat that undoes a change of name puts the customer back on their plan" {
-  save_export("""
-    company,customer,date,plan,price
+  save_rows("""
     alder,a,2025-01-01,Basic,10
     alder,a,2026-04-16,Pro,40
     alder,a,2026-04-16,Twin,40
@@ -1020,9 +1009,8 @@ test "a repeat that undoes a change of name puts the customer back on their plan
     """
 }
 
-test "such a repeat from before the year gives the opening plan" {
-  save_export("""
-    company,customer,date,plan,price
+test "a repeat that undoes a change of name before the year gives the opening plan" {
+  save_rows("""
     birch,b,2025-04-16,Duo,4.49
     birch,b,2025-04-16,Pair,4.49
     birch,b,2025-04-16,Duo,4.49

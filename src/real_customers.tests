@@ -1,6 +1,6 @@
 import ./model
 import ./policy
-import ./samples { large, medium, small }
+import ./samples { large, medium, small, twin_of }
 
 fn row(name: Str, date: Str, plan: Plan) -> Row {
   Row { id: Id { company: :alder, name }, date: time.Date.read(date) else panic("a date"), plan }
@@ -28,7 +28,7 @@ test "a customer opens on their last row before the year" {
   expect story([("2026-01-01", large), ("2025-01-01", small)]) == "Small, 2026-01-01 Large"
 }
 
-test "failing that, they open on their last row of January 1" {
+test "a customer with no row before the year opens on their last row of January 1" {
   expect story([("2026-01-01", large), ("2026-01-01", small)]) == "Small"
   expect story([("2026-01-01", large), ("2026-01-02", small)]) == "Large, 2026-01-02 Small"
   expect story([("2026-01-02", large)]) == "No plan, 2026-01-02 Large"
@@ -41,8 +41,7 @@ test "later years have no effect, and someone with only those is left out" {
 }
 
 test "a habit compares each request with the price that was wanted before it" {
-  twin = Plan { name: "Twin", price: small.price }
-  expect only([("2024-05-01", large), ("2025-05-01", small), ("2026-05-01", twin)]).habit
+  expect only([("2024-05-01", large), ("2025-05-01", small), ("2026-05-01", twin_of(small))]).habit
     == :same_price
   expect only([("2026-01-01", small)]).habit == :same_price
   expect only([("2026-01-02", small)]).habit == :growing

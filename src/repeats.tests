@@ -1,12 +1,9 @@
 import ./history { Plan }
-import ./samples { large, medium, small }
-
-const twin = Plan { name: "Twin", price: small.price }
+import ./samples { header, large, medium, small, twin_of }
 
 // Returns the plans that are left when one customer asks for these on one date.
 fn kept_of(plans: [Plan]) -> List<Plan> {
-  [row] =
-    export.read("company,customer,date,plan,price\nalder,1,2026-04-16,Any,0") else panic("one row")
+  [row] = export.read("{header}alder,1,2026-04-16,Any,0") else panic("one row")
   skip(plans.map(plan => Row { ..row, plan })).map(kept => kept.plan)
 }
 
@@ -18,7 +15,12 @@ test "a repeat is skipped, whether or not it's next to the first copy" {
 }
 
 test "another name or another price isn't a repeat" {
-  plans: List<Plan> = [small, twin, Plan { ..small, name: "small" }, Plan { ..small, price: 10.01 }]
+  plans: List<Plan> = [
+    small,
+    twin_of(small),
+    Plan { ..small, name: "small" },
+    Plan { ..small, price: 10.01 },
+  ]
   expect kept_of(plans) == plans
 }
 
@@ -28,6 +30,6 @@ test "a repeat that undoes a change of price is kept, once" {
   expect kept_of([large, small, medium, large, small]) == [large, small, medium, small]
 }
 
-test "so is one that undoes only a change of name" {
-  expect kept_of([small, twin, small]) == [small, twin, small]
+test "a repeat that undoes only a change of name is kept" {
+  expect kept_of([small, twin_of(small), small]) == [small, twin_of(small), small]
 }

@@ -61,7 +61,7 @@ test "a file's rows are counted under the histories" {
     """
 }
 
-test "repeats are counted at the end of that line, unless they're from a later year" {
+test "repeats are counted at the end of the Rows line, unless they're from a later year" {
   roster = exported(
     ["2025-12-31", "2026-12-31", "2027-01-01"]
       .map(date => "alder,1,{date},Basic,10\n")

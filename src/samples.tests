@@ -1,4 +1,4 @@
-// Plans and histories that several modules' tests use.
+// Plans, histories and exports that several modules' tests use.
 import time
 import ./export
 import ./history { History, Month, Plan, Price, Request, days_in }
@@ -8,6 +8,9 @@ import ./roster { Roster }
 pub const small = Plan { name: "Small", price: 10.00 }
 pub const medium = Plan { name: "Medium", price: 20.00 }
 pub const large = Plan { name: "Large", price: 40.00 }
+
+// Returns another plan at the same price.
+pub fn twin_of(plan: Plan) -> Plan { Plan { ..plan, name: "Twin" } }
 
 pub const january = time.YearMonth { year: 2026, month: 1 }
 pub const february = time.YearMonth { year: 2026, month: 2 }
@@ -39,10 +42,11 @@ pub fn two_months(first_plan: Plan, period: time.YearMonth, requests: [(Int, Pla
   History { first_plan, months: [month_with(period, requests), Month { period: next }] }
 }
 
+// The first line of an export.
+pub const header = "company,customer,date,plan,price\n"
+
 // The customers that these lines of an export bill in 2026.
-pub fn exported(lines: Str) -> Roster {
-  Roster.of_export(export.read("company,customer,date,plan,price\n{lines}"), 2026)
-}
+pub fn exported(lines: Str) -> Roster { Roster.of_export(export.read(header + lines), 2026) }
 
 // A generated history, as plain values. It has only four plans, so that requests often go back to
 // an earlier one, and their prices may be anything, including equal or zero.

@@ -1,5 +1,7 @@
 import ./policy { alder, birch, common }
-import ./samples { april, february, january, large, leap_february, medium, month_with, small }
+import ./samples {
+  april, february, january, large, leap_february, medium, month_with, small, twin_of,
+}
 
 // Describes April for a customer who begins it on Medium, as in "10 Medium, 20 Large".
 fn runs(settings: Policy, requests: [(Int, Plan)]) -> Text {
@@ -30,8 +32,7 @@ test "a downgrade starts when the policy says" {
 }
 
 test "a move to a plan with the same price is treated as an upgrade" {
-  twin = Plan { name: "Twin", price: medium.price }
-  expect runs(common, [(11, twin)]) == "11 Medium, 19 Twin"
+  expect runs(common, [(11, twin_of(medium))]) == "11 Medium, 19 Twin"
 }
 
 test "a request replaces the change that's waiting" {

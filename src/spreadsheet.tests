@@ -2,14 +2,14 @@ import ./history { Usd }
 import ./model
 import ./samples { exported }
 
-const header = "company,customer,old,new,change,worst_month,worst_increase\n"
+const csv_header = "company,customer,old,new,change,worst_month,worst_increase\n"
 
-expect of(exported(""), policy.common) == header
+expect of(exported(""), policy.common) == csv_header
 
 test "a name is written as it was read, and quoted only if it needs to be" {
   name = each("=1+1", " a b ", "a\tb", "é", `"a,b"`, `"a""b"`)
   expect of(exported("birch,{name},2026-01-01,Max,1000000"), policy.common)
-    == "{header}birch,{name},12000000.00,12000000.00,0.00,,\n"
+    == "{csv_header}birch,{name},12000000.00,12000000.00,0.00,,\n"
 }
 
 test "someone who pays less over the year may still have a worst month" {
@@ -19,11 +19,12 @@ test "someone who pays less over the year may still have a worst month" {
     alder,1,2026-06-01,Fleet,37065
     """)
 
-  expect of(roster, policy.common) == "{header}alder,1,259574.00,258339.50,-1234.50,2026-04,1.00\n"
+  expect of(roster, policy.common)
+    == "{csv_header}alder,1,259574.00,258339.50,-1234.50,2026-04,1.00\n"
 }
 
 test "each row's figures are the model's, under any policy" (seed: Int, proposed: Policy) {
-  var expected = "{header}"
+  var expected = "{csv_header}"
   for company in Company.all {
     for number in 1..=3 {
       history = customers.made_up(seed, company, number).history
