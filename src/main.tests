@@ -12,9 +12,18 @@ with Env = FakeEnv.new(),
   Stderr = FakeStderr.new(),
   Stdout, Console = FakeStdout.new()
 
+fn save_export(text: Str) { Fs.files["export.csv"] = copy text.bytes }
+
+// Saves the usual header and then these rows, so the first of them is on line 2.
+fn save_rows(rows: Str) { save_export(header + rows) }
+
+fn run_with(options: Str) -> u8 {
+  Env.arguments = options.words().map(word => "{word}")
+  main()
+}
+
 test "the report says how many histories agreed, and then compares both sides" {
-  Env.arguments = ["--customers", "5"]
-  expect main() == 0
+  expect run_with("--customers 5") == 0
   expect Stdout.out.starts_with("""
     Both settings match their old Python functions to the cent on 6,410 histories.
 
@@ -31,8 +40,7 @@ test "a trial of one company's own rules changes nothing for its customers" {
     ("Alder", "--days thirty --upgrades at-once --downgrades at-once --rounding each-line"),
     ("Birch", "--upgrades at-once --rounding daily-rate"),
   )
-  for word in "--customers 50 {settings}".words() { Env.arguments.push(word) }
-  expect main() == 0 and Stdout.out.contains("\nTrial policy: ")
+  expect run_with("--customers 50 {settings}") == 0 and Stdout.out.contains("\nTrial policy: ")
 
   // The totals are the paragraph after the company's heading.
   (_, some(section)) =
@@ -60,7 +68,6 @@ const trial_heading = """
   """
 
 test "the comparison is of the seed's customers, under the policy in its heading" {
-  for word in "{trial_options} --top 1".words() { Env.arguments.push(word) }
   sections = Company.all.map(company => {
     outcomes = List.filled_by(20, index => {
       customer = customers.made_up(7, company, index + 1)
@@ -75,38 +82,35 @@ test "the comparison is of the seed's customers, under the policy in its heading
     report.side(company, 2026, outcomes, 1)
   })
 
-  expect main() == 0 and Stdout.out == "{trial_heading}\n{sections.join("\n")}"
+  expect run_with("{trial_options} --top 1") == 0
+    and Stdout.out == "{trial_heading}\n{sections.join("\n")}"
 }
 
 test "--top says how many increases are listed" {
-  Env.arguments = ["--customers", "50", "--top", "7"]
-  expect main() == 0 and Stdout.out.utf8_lossy().count("\nalder-") == 7
+  expect run_with("--customers 50 --top 7") == 0 and Stdout.out.utf8_lossy().count("\nalder-") == 7
 }
 
 test "five increases are listed by default" {
-  Env.arguments = ["--customers", "50"]
-  expect main() == 0 and Stdout.out.utf8_lossy().count("\nalder-") == 5
+  expect run_with("--customers 50") == 0 and Stdout.out.utf8_lossy().count("\nalder-") == 5
 }
 
 test "--show is of the seed's customer, under the policy in its heading" {
-  for word in "{trial_options} --show alder-2".words() { Env.arguments.push(word) }
   statement = report.statement(customers.made_up(7, :alder, 2), trial)
 
   expect statement != report.statement(customers.made_up(1, :alder, 2), trial)
   expect statement != report.statement(customers.made_up(7, :alder, 2), policy.common)
-  expect main() == 0 and Stdout.out == "{trial_heading}\n{statement}"
+  expect run_with("{trial_options} --show alder-2") == 0
+    and Stdout.out == "{trial_heading}\n{statement}"
 }
 
 test "one changed setting makes a trial policy" {
   option =
     each("--days thirty", "--upgrades at-once", "--downgrades at-once", "--rounding each-line")
-  for word in "--customers 1 {option}".words() { Env.arguments.push(word) }
-  expect main() == 0 and Stdout.out.contains("\nTrial policy: ")
+  expect run_with("--customers 1 {option}") == 0 and Stdout.out.contains("\nTrial policy: ")
 }
 
 test "--show prints one customer in place of the comparison" {
-  Env.arguments = ["--customers", "5", "--show", "birch-5"]
-  expect main() == 0
+  expect run_with("--customers 5 --show birch-5") == 0
   expect Stdout.out.contains("\nbirch-5 ") and Stdout.out.contains("\n2026-12 ")
   expect not Stdout.out.contains("Paying more")
 }
@@ -118,14 +122,13 @@ test "--show refuses a customer who doesn't exist" {
     ("alder-0", "isn't valid"),
     ("alder-x", "isn't valid"),
   )
-  Env.arguments = ["--customers", "5", "--show", id]
-  expect main() == 2 and Stdout.out == ""
+  expect run_with("--customers 5 --show {id}") == 2 and Stdout.out == ""
   expect Log.lines == ["prorate: --show {problem} (see --help)"]
 }
 
 test "a mismatch stops the command" {
   OldBilling.birch.answer_next([0.01, 0.00])
-  expect main() == 1 and Stdout.out == ""
+  expect run_with("") == 1 and Stdout.out == ""
   expect Stderr.bytes.contains("Birch's setting doesn't match")
 }
 
@@ -145,8 +148,10 @@ WrongAbout is OldBilling {
 test "a cent of difference on either company's last customer stops the command" {
   (company, extra): (Company, Str) = each((:alder, ""), (:birch, "--show alder-1"))
   history = customers.made_up(7, company, 4).history
-  for word in "--customers 4 --seed 7 {extra}".words() { Env.arguments.push(word) }
-  with OldBilling = WrongAbout { history } { expect main() == 1 and Stdout.out == "" }
+  with OldBilling = WrongAbout { history } {
+    expect run_with("--customers 4 --seed 7 {extra}") == 1 and Stdout.out == ""
+  }
+
   expect Stderr.bytes.contains("Birch's setting doesn't match")
 }
 
@@ -161,31 +166,30 @@ Broken is OldBilling {
 }
 
 test "an exception in Python stops the command" with OldBilling = Broken {} {
-  expect main() == 1 and Stdout.out == ""
+  expect run_with("") == 1 and Stdout.out == ""
   expect Stderr.bytes == "prorate: an old function failed: division by zero\n"
 }
 
 test "lost output is reported" {
-  Env.arguments = ["--customers", "1"]
   Stdout.lost = true
-  expect main() == 3 and Log.lines.any(line => line.contains("the output is incomplete"))
+  expect run_with("--customers 1") == 3
+    and Log.lines.any(line => line.contains("the output is incomplete"))
 }
 
 test "a bad option is refused" {
-  Env.arguments = each(
-    ["--customers", "0"],
-    ["--customers", "{Int.max_value()}"],
-    ["--seed", "x"],
-    ["--top", "-1"],
-    ["--days", "31"],
-    ["extra"],
+  options = each(
+    "--customers 0",
+    "--customers {Int.max_value()}",
+    "--seed x",
+    "--top -1",
+    "--days 31",
+    "extra",
   )
-  expect main() == 2 and Stdout.out == ""
+  expect run_with(options) == 2 and Stdout.out == ""
 }
 
 test "a negative --customers is told the real minimum" {
-  Env.arguments = ["--customers", "-1"]
-  expect main() == 2
+  expect run_with("--customers -1") == 2
   expect Log.lines == ["prorate: --customers must be at least 1, and not too large (see --help)"]
 }
 
@@ -226,16 +230,6 @@ test "the defaults that --help gives are the ones that are used" {
       .lines()
       .any(line => (line.trim().starts_with(option) and line.contains("({value} by default)")))
   }
-}
-
-fn save_export(text: Str) { Fs.files["export.csv"] = copy text.bytes }
-
-// Saves the usual header and then these rows, so the first of them is on line 2.
-fn save_rows(rows: Str) { save_export(header + rows) }
-
-fn run_with(options: Str) -> u8 {
-  Env.arguments = options.words().map(word => "{word}")
-  main()
 }
 
 test "real customers are compared" {
