@@ -1,10 +1,11 @@
 // These run main with the real Python functions, unless a test sets an answer.
 import system { FakeDisk, FakeEnv, FakeLog, FakeStdout }
 import unix { FakeStderr }
+import ./edge_cases
 import ./history { History, Usd }
 import ./model
 import ./old_billing { OldBilling }
-import ./samples { header }
+import ./samples { exported, header }
 
 with Env = FakeEnv.new(),
   Fs, Disk, FileInfo, FileControl = FakeDisk.new(),
@@ -126,48 +127,79 @@ test "--show refuses a customer who doesn't exist" {
   expect Log.lines == ["prorate: --show {problem} (see --help)"]
 }
 
-test "a mismatch stops the command" {
-  OldBilling.birch.answer_next([0.01, 0.00])
-  expect run_with("") == 1 and Stdout.out == ""
-  expect Stderr.bytes.contains("Birch's setting doesn't match")
-}
+// Both old functions, except that one company's goes wrong on one history.
+type Misbehaving { company: Company, history: History, fault: Fault }
+type Fault = last_bill_a_cent_out | bills(List<Usd>) | raises(message: Text)
 
-// Birch's old function, but a cent out in the last month of one history.
-type WrongAbout { history: History }
-
-WrongAbout is OldBilling {
-  fn birch(self, history: History) -> List<Usd> fails glue.LibraryError {
-    var bills = OldBilling.birch(history)
-    if history == @history { bills[bills.size - 1] += 0.01 }
-    bills
+Misbehaving is OldBilling {
+  fn alder(self, history: History) -> List<Usd> fails glue.LibraryError {
+    @answer(:alder, history, OldBilling.alder(history))
   }
 
-  forward alder
+  fn birch(self, history: History) -> List<Usd> fails glue.LibraryError {
+    @answer(:birch, history, OldBilling.birch(history))
+  }
+}
+
+fn Misbehaving.answer(
+  self,
+  company: Company,
+  history: History,
+  take bills: List<Usd>,
+) -> List<Usd> {
+  if company != @company or history != @history { return bills }
+  match @fault {
+    :last_bill_a_cent_out => bills[bills.size - 1] += 0.01
+    :bills(wrong) => bills = wrong
+    :raises(message) => fail glue.LibraryError { message }
+  }
+
+  bills
+}
+
+test "a mismatch stops the command" {
+  history = edge_cases.histories()[0]
+  with OldBilling = Misbehaving { company: :birch, history, fault: :bills([0.01, 0.00]) } {
+    expect run_with("") == 1 and Stdout.out == ""
+  }
+
+  expect Stderr.bytes.contains("Birch's setting doesn't match")
 }
 
 test "a cent of difference on either company's last customer stops the command" {
   (company, extra): (Company, Str) = each((:alder, ""), (:birch, "--show alder-1"))
   history = customers.made_up(7, company, 4).history
-  with OldBilling = WrongAbout { history } {
+  with OldBilling = Misbehaving { company: :birch, history, fault: :last_bill_a_cent_out } {
     expect run_with("--customers 4 --seed 7 {extra}") == 1 and Stdout.out == ""
   }
 
   expect Stderr.bytes.contains("Birch's setting doesn't match")
 }
 
-type Broken {}
-
-Broken is OldBilling {
-  fn alder(self, _history: History) -> List<Usd> fails glue.LibraryError {
-    fail glue.LibraryError { message: "division by zero" }
+test "an exception in Python stops the command" {
+  history = edge_cases.histories()[0]
+  with OldBilling = Misbehaving { company: :alder, history, fault: :raises("division by zero") } {
+    expect run_with("") == 1 and Stdout.out == ""
   }
 
-  forward birch
+  expect Stderr.bytes == "prorate: an old function failed: division by zero\n"
 }
 
-test "an exception in Python stops the command" with OldBilling = Broken {} {
-  expect run_with("") == 1 and Stdout.out == ""
-  expect Stderr.bytes == "prorate: an old function failed: division by zero\n"
+test "nothing about a real customer is printed if their check fails" {
+  rows = "alder,1,2026-01-01,Basic,10\nbirch,2,2026-01-01,Secret,3.49\n"
+  save_rows(rows)
+  history = exported(rows).customer(:birch, 0).history
+  (fault, options, problem): (Fault, Str, Str) = each(
+    (:bills([0.01]), "", "Birch's setting doesn't match its old function"),
+    (:bills([0.01]), "--csv", "Birch's setting doesn't match its old function"),
+    (:raises("can't bill Secret ($3.49)"), "--show alder-1", "an old function failed"),
+  )
+  with OldBilling = Misbehaving { company: :birch, history, fault } {
+    expect run_with("--histories export.csv {options}") == 1 and Stdout.out == ""
+  }
+
+  expect Stderr.bytes == "prorate: {problem} on a history from the file, which is withheld\n"
+  expect Log.lines.is_empty()
 }
 
 test "lost output is reported" {
@@ -501,37 +533,6 @@ test "options that don't go together are refused, even with their default values
   )
   expect run_with(options) == 2 and Stdout.out == ""
   expect Log.lines.size == 1 and Log.lines[0].starts_with("prorate: {blamed} ")
-}
-
-// Birch's old function, but it goes wrong for anyone who starts on the plan Secret.
-type Indiscreet { raises: Bool }
-
-Indiscreet is OldBilling {
-  fn birch(self, history: History) -> List<Usd> fails glue.LibraryError {
-    if history.first_plan.name != "Secret" { return OldBilling.birch(history) }
-    if @raises {
-      fail glue.LibraryError { message: "can't bill {history.first_plan}" }
-    }
-
-    [0.01]
-  }
-
-  forward alder
-}
-
-test "nothing about a real customer is printed if their check fails" {
-  save_rows("alder,1,2026-01-01,Basic,10\nbirch,2,2026-01-01,Secret,3.49\n")
-  (raises, options, problem) = each(
-    (false, "", "Birch's setting doesn't match its old function"),
-    (false, "--csv", "Birch's setting doesn't match its old function"),
-    (true, "--show alder-1", "an old function failed"),
-  )
-  with OldBilling = Indiscreet { raises } {
-    expect run_with("--histories export.csv {options}") == 1 and Stdout.out == ""
-  }
-
-  expect Stderr.bytes == "prorate: {problem} on a history from the file, which is withheld\n"
-  expect Log.lines.is_empty()
 }
 
 const retried = """
