@@ -2,6 +2,9 @@
 import system { FakeDisk, FakeEnv, FakeLog, FakeStdout }
 import unix { FakeStderr }
 import ./edge_cases
+import ./end_to_end/expected {
+  alder_rules, birch_rules, common_policy, matched_on, upgrade_in_april,
+}
 import ./history { History, Usd }
 import ./model
 import ./old_billing { OldBilling }
@@ -26,10 +29,9 @@ fn run_with(options: Str) -> u8 {
 test "the report says how many histories agreed, and then compares both sides" {
   expect run_with("--customers 5") == 0
   expect Stdout.out.starts_with("""
-    Both settings match their old Python functions to the cent on 6,410 histories.
+    {matched_on("6,410")}
 
-    Common policy: real days, each bill rounded once,
-      upgrades from the next day, downgrades from the next month.
+    {common_policy}
 
     Alder's customers in 2026
     """)
@@ -61,7 +63,7 @@ const trial = Policy {
 const trial_options = "--customers 20 --seed 7 --days thirty --upgrades next-month --downgrades next-day --rounding daily-rate"
 
 const trial_heading = """
-  Both settings match their old Python functions to the cent on 6,440 histories.
+  {matched_on("6,440")}
 
   Trial policy: thirty-day months, daily rates rounded down,
     upgrades from the next month, downgrades from the next day.
@@ -286,15 +288,13 @@ test "real customers are compared" {
     """)
   expect run_with("--histories export.csv") == 0
   expect Stdout.out == """
-    Both settings match their old Python functions to the cent on 6,407 histories.
+    {matched_on("6,407")}
     Rows: 16 read, 2 after 2026.
 
-    Common policy: real days, each bill rounded once,
-      upgrades from the next day, downgrades from the next month.
+    {common_policy}
 
     Alder's customers in 2026
-    Old rules: thirty-day months, each credit and charge rounded,
-      upgrades at once, downgrades at once.
+    {alder_rules}
 
     Paying more: 2 of 4, by $30.00 in all.
     Paying less: 1, by $1.00 in all.
@@ -310,8 +310,7 @@ test "real customers are compared" {
     alder-C9           downgrades  $225.00  $240.00  +$15.00
 
     Birch's customers in 2026
-    Old rules: real days, daily rates rounded down,
-      upgrades at once, downgrades from the next month.
+    {birch_rules}
 
     Paying more: 0 of 3, by $0.00 in all.
     Paying less: 2, by $7.13 in all.
@@ -337,15 +336,13 @@ test "--show prints a real customer" {
     """)
   expect run_with("--histories export.csv --show alder-AC-7") == 0
   expect Stdout.out == """
-    Both settings match their old Python functions to the cent on 6,402 histories.
+    {matched_on("6,402")}
     Rows: 6 read, 0 after 2026.
 
-    Common policy: real days, each bill rounded once,
-      upgrades from the next day, downgrades from the next month.
+    {common_policy}
 
     alder-AC-7 upgrades and downgrades, and starts on No plan ($0.00).
-    Old rules: thirty-day months, each credit and charge rounded,
-      upgrades at once, downgrades at once.
+    {alder_rules}
 
     Month        Old      New   Change
     2026-01    $0.00    $0.00    $0.00
@@ -393,15 +390,14 @@ test "--year chooses the year to bill" {
     """)
   expect run_with("--histories export.csv --year 2028 --downgrades next-day") == 0
   expect Stdout.out == """
-    Both settings match their old Python functions to the cent on 6,402 histories.
+    {matched_on("6,402")}
     Rows: 5 read, 1 after 2028.
 
     Trial policy: real days, each bill rounded once,
       upgrades from the next day, downgrades from the next day.
 
     Alder's customers in 2028
-    Old rules: thirty-day months, each credit and charge rounded,
-      upgrades at once, downgrades at once.
+    {alder_rules}
 
     Paying more: 1 of 2, by $1.94 in all.
     Paying less: 1, by $1.46 in all.
@@ -553,15 +549,13 @@ test "repeats are skipped and counted, however they're written" {
   save_export(retried)
   expect run_with("--histories export.csv") == 0
   expect Stdout.out == """
-    Both settings match their old Python functions to the cent on 6,402 histories.
+    {matched_on("6,402")}
     Rows: 9 read, 2 after 2026, 3 repeated.
 
-    Common policy: real days, each bill rounded once,
-      upgrades from the next day, downgrades from the next month.
+    {common_policy}
 
     Alder's customers in 2026
-    Old rules: thirty-day months, each credit and charge rounded,
-      upgrades at once, downgrades at once.
+    {alder_rules}
 
     Paying more: 1 of 1, by $15.00 in all.
     Paying less: 0, by $0.00 in all.
@@ -574,8 +568,7 @@ test "repeats are skipped and counted, however they're written" {
     alder-C9           downgrades  $225.00  $240.00  +$15.00
 
     Birch's customers in 2026
-    Old rules: real days, daily rates rounded down,
-      upgrades at once, downgrades from the next month.
+    {birch_rules}
 
     Paying more: 0 of 1, by $0.00 in all.
     Paying less: 1, by $0.13 in all.
@@ -591,15 +584,13 @@ test "a later year's repeats are counted when that year is billed" {
   save_export(retried)
   expect run_with("--histories export.csv --year 2027") == 0
   expect Stdout.out == """
-    Both settings match their old Python functions to the cent on 6,402 histories.
+    {matched_on("6,402")}
     Rows: 9 read, 0 after 2027, 4 repeated.
 
-    Common policy: real days, each bill rounded once,
-      upgrades from the next day, downgrades from the next month.
+    {common_policy}
 
     Alder's customers in 2027
-    Old rules: thirty-day months, each credit and charge rounded,
-      upgrades at once, downgrades at once.
+    {alder_rules}
 
     Paying more: 0 of 1, by $0.00 in all.
     Paying less: 0, by $0.00 in all.
@@ -609,8 +600,7 @@ test "a later year's repeats are counted when that year is billed" {
     Everyone                0     1     0  $120.00  $120.00   $0.00
 
     Birch's customers in 2027
-    Old rules: real days, daily rates rounded down,
-      upgrades at once, downgrades from the next month.
+    {birch_rules}
 
     Paying more: 0 of 1, by $0.00 in all.
     Paying less: 0, by $0.00 in all.
@@ -645,15 +635,13 @@ test "--show lists a repeated request once, and counts the whole file's repeats"
     """)
   expect run_with("--histories export.csv --show alder-C17") == 0
   expect Stdout.out == """
-    Both settings match their old Python functions to the cent on 6,402 histories.
+    {matched_on("6,402")}
     Rows: 6 read, 0 after 2026, 2 repeated.
 
-    Common policy: real days, each bill rounded once,
-      upgrades from the next day, downgrades from the next month.
+    {common_policy}
 
     alder-C17 upgrades and downgrades, and starts on Basic ($10.00).
-    Old rules: thirty-day months, each credit and charge rounded,
-      upgrades at once, downgrades at once.
+    {alder_rules}
 
     Month        Old      New   Change
     2026-01   $10.00   $10.00    $0.00
@@ -696,15 +684,13 @@ test "rows that differ in any of the five columns aren't repeats" {
     """)
   expect run_with("--histories export.csv --show alder-7") == 0
   expect Stdout.out == """
-    Both settings match their old Python functions to the cent on 6,403 histories.
+    {matched_on("6,403")}
     Rows: 9 read, 0 after 2026.
 
-    Common policy: real days, each bill rounded once,
-      upgrades from the next day, downgrades from the next month.
+    {common_policy}
 
     alder-7 upgrades, and starts on Basic ($10.00).
-    Old rules: thirty-day months, each credit and charge rounded,
-      upgrades at once, downgrades at once.
+    {alder_rules}
 
     Month        Old      New  Change
     2026-01   $10.00   $10.00   $0.00
@@ -747,15 +733,13 @@ test "a repeat of the opening plan isn't a request" {
     """)
   expect run_with("--histories export.csv --show birch-new") == 0
   expect Stdout.out == """
-    Both settings match their old Python functions to the cent on 6,401 histories.
+    {matched_on("6,401")}
     Rows: 2 read, 0 after 2026, 1 repeated.
 
-    Common policy: real days, each bill rounded once,
-      upgrades from the next day, downgrades from the next month.
+    {common_policy}
 
     birch-new never changes price, and starts on Duo ($4.49).
-    Old rules: real days, daily rates rounded down,
-      upgrades at once, downgrades from the next month.
+    {birch_rules}
 
     Month       Old     New  Change
     2026-01   $4.49   $4.49   $0.00
@@ -892,35 +876,6 @@ test "a customer who joins on January 1 opens on that day's last row" {
     """
 }
 
-// The policy and the bills in a statement, for somebody who goes from Basic to Pro on April 16.
-fn upgrade_in_april(year: Int) -> Text {
-  """
-
-    Common policy: real days, each bill rounded once,
-      upgrades from the next day, downgrades from the next month.
-
-    alder-a upgrades, and starts on Basic ($10.00).
-    Old rules: thirty-day months, each credit and charge rounded,
-      upgrades at once, downgrades at once.
-
-    Month        Old      New  Change
-    {year}-01   $10.00   $10.00   $0.00
-    {year}-02   $10.00   $10.00   $0.00
-    {year}-03   $10.00   $10.00   $0.00
-    {year}-04   $25.00   $24.00  -$1.00
-    {year}-05   $40.00   $40.00   $0.00
-    {year}-06   $40.00   $40.00   $0.00
-    {year}-07   $40.00   $40.00   $0.00
-    {year}-08   $40.00   $40.00   $0.00
-    {year}-09   $40.00   $40.00   $0.00
-    {year}-10   $40.00   $40.00   $0.00
-    {year}-11   $40.00   $40.00   $0.00
-    {year}-12   $40.00   $40.00   $0.00
-    Total    $375.00  $374.00  -$1.00
-
-    """
-}
-
 test "a new customer's rows of January 1 aren't requests, and don't count toward their habit" {
   save_rows("""
     alder,a,2028-04-16,Pro,40
@@ -931,7 +886,7 @@ test "a new customer's rows of January 1 aren't requests, and don't count toward
     """)
   expect run_with("--histories export.csv --year 2028 --show alder-a") == 0
   expect Stdout.out == """
-    Both settings match their old Python functions to the cent on 6,401 histories.
+    {matched_on("6,401")}
     Rows: 4 read, 0 after 2028, 1 repeated.
     {upgrade_in_april(2028)}
     2028-04-16 asks for Pro ($40.00)
@@ -954,15 +909,13 @@ test "the report shows an invisible mark in an id, so it isn't taken for another
     """)
   expect run_with("--histories export.csv") == 0
   expect Stdout.out == """
-    Both settings match their old Python functions to the cent on 6,404 histories.
+    {matched_on("6,404")}
     Rows: 7 read, 0 after 2026.
 
-    Common policy: real days, each bill rounded once,
-      upgrades from the next day, downgrades from the next month.
+    {common_policy}
 
     Alder's customers in 2026
-    Old rules: thirty-day months, each credit and charge rounded,
-      upgrades at once, downgrades at once.
+    {alder_rules}
 
     Paying more: 3 of 4, by $30.00 in all.
     Paying less: 0, by $0.00 in all.
@@ -992,7 +945,7 @@ test "a repeat that undoes a change of name puts the customer back on their plan
     """)
   expect run_with("--histories export.csv --show alder-a") == 0
   expect Stdout.out == """
-    Both settings match their old Python functions to the cent on 6,401 histories.
+    {matched_on("6,401")}
     Rows: 4 read, 0 after 2026, 1 repeated.
     {upgrade_in_april(2026)}
     2026-04-16 asks for Pro ($40.00)
