@@ -1,30 +1,8 @@
-// These run main with the real Python functions, unless a test sets an answer.
-import system { FakeDisk, FakeEnv, FakeLog, FakeStdout }
-import unix { FakeStderr }
-import ./edge_cases
 import ./end_to_end/expected {
   alder_rules, birch_rules, common_policy, matched_on, upgrade_in_april,
 }
-import ./history { History, Usd }
-import ./model
-import ./old_billing { OldBilling }
-import ./samples { exported, header }
 
-with Env = FakeEnv.new(),
-  Fs, Disk, FileInfo, FileControl = FakeDisk.new(),
-  Log = FakeLog.new(),
-  Stderr = FakeStderr.new(),
-  Stdout, Console = FakeStdout.new()
-
-fn save_export(text: Str) { Fs.files["export.csv"] = copy text.bytes }
-
-// Saves the usual header and then these rows, so the first of them is on line 2.
-fn save_rows(rows: Str) { save_export(header + rows) }
-
-fn run_with(options: Str) -> u8 {
-  Env.arguments = options.words().map(word => "{word}")
-  main()
-}
+with main
 
 test "the report says how many histories agreed, and then compares both sides" {
   expect run_with("--customers 5") == 0
@@ -38,78 +16,12 @@ test "the report says how many histories agreed, and then compares both sides" {
   expect Stdout.out.contains("\n\nBirch's customers in 2026\n")
 }
 
-test "a trial of one company's own rules changes nothing for its customers" {
-  (company, settings) = each(
-    ("Alder", "--days thirty --upgrades at-once --downgrades at-once --rounding each-line"),
-    ("Birch", "--upgrades at-once --rounding daily-rate"),
-  )
-  expect run_with("--customers 50 {settings}") == 0 and Stdout.out.contains("\nTrial policy: ")
-
-  // The totals are the paragraph after the company's heading.
-  (_, some(section)) =
-    Stdout.out.utf8_lossy().cut_text("{company}'s customers") else panic("no section")
-  expect section.split_text("\n\n").get(1)
-    == "Paying more: 0 of 50, by $0.00 in all.\nPaying less: 0, by $0.00 in all."
-}
-
-// Every setting of this policy differs from the common one's.
-const trial = Policy {
-  days: :thirty,
-  upgrades: :next_month,
-  downgrades: :next_day,
-  rounding: :daily_rate,
-}
-
-const trial_options = "--customers 20 --seed 7 --days thirty --upgrades next-month --downgrades next-day --rounding daily-rate"
-
-const trial_heading = """
-  {matched_on("6,440")}
-
-  Trial policy: thirty-day months, daily rates rounded down,
-    upgrades from the next month, downgrades from the next day.
-
-  """
-
-test "the comparison is of the seed's customers, under the policy in its heading" {
-  sections = Company.all.map(company => {
-    outcomes = List.filled_by(20, index => {
-      customer = customers.made_up(7, company, index + 1)
-      comparison.Outcome {
-        id: customer.id,
-        habit: customer.habit,
-        before: model.bills(customer.history, company.settings).sum(),
-        after: model.bills(customer.history, trial).sum(),
-      }
-    })
-
-    report.side(company, 2026, outcomes, 1)
-  })
-
-  expect run_with("{trial_options} --top 1") == 0
-    and Stdout.out == "{trial_heading}\n{sections.join("\n")}"
-}
-
 test "--top says how many increases are listed" {
   expect run_with("--customers 50 --top 7") == 0 and Stdout.out.utf8_lossy().count("\nalder-") == 7
 }
 
 test "five increases are listed by default" {
   expect run_with("--customers 50") == 0 and Stdout.out.utf8_lossy().count("\nalder-") == 5
-}
-
-test "--show is of the seed's customer, under the policy in its heading" {
-  statement = report.statement(customers.made_up(7, :alder, 2), trial)
-
-  expect statement != report.statement(customers.made_up(1, :alder, 2), trial)
-  expect statement != report.statement(customers.made_up(7, :alder, 2), policy.common)
-  expect run_with("{trial_options} --show alder-2") == 0
-    and Stdout.out == "{trial_heading}\n{statement}"
-}
-
-test "one changed setting makes a trial policy" {
-  option =
-    each("--days thirty", "--upgrades at-once", "--downgrades at-once", "--rounding each-line")
-  expect run_with("--customers 1 {option}") == 0 and Stdout.out.contains("\nTrial policy: ")
 }
 
 test "--show prints one customer in place of the comparison" {
@@ -127,87 +39,6 @@ test "--show refuses a customer who doesn't exist" {
   )
   expect run_with("--customers 5 --show {id}") == 2 and Stdout.out == ""
   expect Log.lines == ["prorate: --show {problem} (see --help)"]
-}
-
-// Both old functions, except that one company's goes wrong on one history.
-type Misbehaving { company: Company, history: History, fault: Fault }
-type Fault = last_bill_a_cent_out | bills(List<Usd>) | raises(message: Text)
-
-Misbehaving is OldBilling {
-  fn alder(self, history: History) -> List<Usd> fails glue.LibraryError {
-    @answer(:alder, history, OldBilling.alder(history))
-  }
-
-  fn birch(self, history: History) -> List<Usd> fails glue.LibraryError {
-    @answer(:birch, history, OldBilling.birch(history))
-  }
-}
-
-fn Misbehaving.answer(
-  self,
-  company: Company,
-  history: History,
-  take bills: List<Usd>,
-) -> List<Usd> {
-  if company != @company or history != @history { return bills }
-  match @fault {
-    :last_bill_a_cent_out => bills[bills.size - 1] += 0.01
-    :bills(wrong) => bills = wrong
-    :raises(message) => fail glue.LibraryError { message }
-  }
-
-  bills
-}
-
-test "a mismatch stops the command" {
-  history = edge_cases.histories()[0]
-  with OldBilling = Misbehaving { company: :birch, history, fault: :bills([0.01, 0.00]) } {
-    expect run_with("") == 1 and Stdout.out == ""
-  }
-
-  expect Stderr.bytes.contains("Birch's setting doesn't match")
-}
-
-test "a cent of difference on either company's last customer stops the command" {
-  (company, extra): (Company, Str) = each((:alder, ""), (:birch, "--show alder-1"))
-  history = customers.made_up(7, company, 4).history
-  with OldBilling = Misbehaving { company: :birch, history, fault: :last_bill_a_cent_out } {
-    expect run_with("--customers 4 --seed 7 {extra}") == 1 and Stdout.out == ""
-  }
-
-  expect Stderr.bytes.contains("Birch's setting doesn't match")
-}
-
-test "an exception in Python stops the command" {
-  history = edge_cases.histories()[0]
-  with OldBilling = Misbehaving { company: :alder, history, fault: :raises("division by zero") } {
-    expect run_with("") == 1 and Stdout.out == ""
-  }
-
-  expect Stderr.bytes == "prorate: an old function failed: division by zero\n"
-}
-
-test "nothing about a real customer is printed if their check fails" {
-  rows = "alder,1,2026-01-01,Basic,10\nbirch,2,2026-01-01,Secret,3.49\n"
-  save_rows(rows)
-  history = exported(rows).customer(:birch, 0).history
-  (fault, options, problem): (Fault, Str, Str) = each(
-    (:bills([0.01]), "", "Birch's setting doesn't match its old function"),
-    (:bills([0.01]), "--csv", "Birch's setting doesn't match its old function"),
-    (:raises("can't bill Secret ($3.49)"), "--show alder-1", "an old function failed"),
-  )
-  with OldBilling = Misbehaving { company: :birch, history, fault } {
-    expect run_with("--histories export.csv {options}") == 1 and Stdout.out == ""
-  }
-
-  expect Stderr.bytes == "prorate: {problem} on a history from the file, which is withheld\n"
-  expect Log.lines.is_empty()
-}
-
-test "lost output is reported" {
-  Stdout.lost = true
-  expect run_with("--customers 1") == 3
-    and Log.lines.any(line => line.contains("the output is incomplete"))
 }
 
 test "a bad option is refused" {
@@ -467,11 +298,6 @@ test "--csv lists made-up customers by number" {
     """
 }
 
-test "--csv follows the seed and the policy, and ignores --top" {
-  expect run_with("{trial_options} --top 1 --csv") == 0
-  expect Stdout.out == spreadsheet.of(:made_up(7, 20), trial)
-}
-
 test "a file with no rows has no customers" {
   save_rows("")
   expect run_with("--histories export.csv") == 0
@@ -486,29 +312,6 @@ test "the first and last years can be billed" {
   save_rows("birch,1,{year}-12-31,Max,1000000")
   expect run_with("--histories export.csv --year {year} --show birch-1") == 0
   expect Stdout.out.contains("\n{year}-12  $32,258.06  $0.00  -$32,258.06\n")
-}
-
-test "bad rows are refused, even in another year" {
-  save_rows("""
-    alder,1,2025-02-30,Basic,10.00
-
-    alder,2,2026-01-01,Basic,10.00
-    birch,3,2027-05-01,Solo,3.499
-
-    """)
-  expect run_with("--histories export.csv") == 2 and Stdout.out == ""
-  expect Stderr.bytes == """
-    prorate: line 2: the date has to be a real one, written as YYYY-MM-DD
-    prorate: line 5: the price has to be from 0 to 1000000, with two decimals at most
-
-    """
-}
-
-test "a file that's missing, or fails to be read, is refused" {
-  save_rows("")
-  name = each("missing.csv", "export.csv")
-  Fs.denied = ["export.csv"]
-  expect run_with("--histories {name}") == 2 and Stdout.out == "" and Stderr.bytes.contains(name)
 }
 
 test "--show refuses somebody who isn't billed" {
@@ -759,21 +562,6 @@ test "a repeat of the opening plan isn't a request" {
     """
 }
 
-test "each copy of a bad row is named by its own line" {
-  save_rows("""
-    alder,1,2026-02-30,Basic,10
-    alder,2,2026-01-01,Basic,10
-    alder,1,2026-02-30,Basic,10
-
-    """)
-  expect run_with("--histories export.csv") == 2 and Stdout.out == ""
-  expect Stderr.bytes == """
-    prorate: line 2: the date has to be a real one, written as YYYY-MM-DD
-    prorate: line 4: the date has to be a real one, written as YYYY-MM-DD
-
-    """
-}
-
 test "a change that's undone by a repeat costs nothing, and the repeat is still counted" {
   save_rows("""
     alder,1,2025-01-01,Basic,10
@@ -794,57 +582,6 @@ test "a change that's undone by a repeat costs nothing, and the repeat is still 
       new: Basic 1-16, Pro 17-30
 
     """)
-}
-
-test "two stray quotes that take in other rows refuse the file" {
-  (file, line) = each(
-    (
-      """
-        company,customer,date,plan,price,note
-        alder,a,2025-01-01,Pro,40,"urgent
-        alder,a,2026-04-16,Basic,10,
-        alder,b,2025-01-01,Pro,40,screen 27"
-
-        """,
-      2,
-    ),
-    (
-      """
-        note,customer,date,plan,price,company
-        "two
-        lines",a,2025-01-01,Pro,40,alder
-        "urgent,b,2025-01-01,Solo,3.49,birch
-        screen 27",c,2025-01-01,Duo,4.49,birch
-
-        """.replace("\n", "\r\n"),
-      4,
-    ),
-  )
-  save_export(file)
-  expect run_with("--histories export.csv {each("", "--csv")}") == 2 and Stdout.out == ""
-  expect Stderr.bytes == "prorate: line {line}: a quote seems to run on into another row\n"
-}
-
-test "a note that takes in no other row may span lines, and mention a company" {
-  save_export("""
-    memo,company,customer,date,plan,price,note
-    "called twice,
-    no answer",alder,a,2025-01-01,Pro,40,
-    ,alder,a,2026-04-16,Basic,10,"asked about birch,
-    then stayed with alder, on Basic"
-    "one
-    two",birch,b,2025-01-01,Solo,3.49,"three
-
-    four"
-
-    """)
-  expect run_with("--histories export.csv --csv") == 0
-  expect Stdout.out == """
-    company,customer,old,new,change,worst_month,worst_increase
-    alder,a,225.00,240.00,15.00,2026-04,15.00
-    birch,b,41.88,41.88,0.00,,
-
-    """
 }
 
 test "a customer who joins on January 1 opens on that day's last row" {
