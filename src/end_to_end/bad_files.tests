@@ -1,5 +1,6 @@
 // Which exports are refused, and what the command says about them.
 import ../main { run_with, save_export, save_rows }
+import ../samples { header }
 
 with main
 
@@ -8,6 +9,12 @@ test "a file that's missing, or fails to be read, is refused" {
   name = each("missing.csv", "export.csv")
   Fs.denied = ["export.csv"]
   expect run_with("--histories {name}") == 2 and Stdout.out == "" and Stderr.bytes.contains(name)
+}
+
+test "a header that names a column twice is refused" {
+  save_export("{header.trim()},price\nalder,1,2026-04-16,Basic,10,12\n")
+  expect run_with("--histories export.csv --csv") == 2 and Stdout.out == ""
+  expect Stderr.bytes == "prorate: line 1: the header names price more than once\n"
 }
 
 test "bad rows are refused, even in another year" {

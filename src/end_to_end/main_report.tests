@@ -16,6 +16,54 @@ test "the report says how many histories agreed, and then compares both sides" {
   expect Stdout.out.contains("\n\nBirch's customers in 2026\n")
 }
 
+test "made-up customers are compared, habit by habit" {
+  expect run_with("--customers 25 --seed 7 --top 2") == 0
+  expect Stdout.out == """
+    {matched_on("6,450")}
+
+    {common_policy}
+
+    Alder's customers in 2026
+    {alder_rules}
+
+    Paying more: 11 of 25, by $98.44 in all.
+    Paying less: 4, by $2.52 in all.
+
+    A customer who              More  Same  Less         Old         New   Change
+    never changes plan             0     7     0   $3,756.00   $3,756.00    $0.00
+    upgrades                       0     0     3   $1,588.84   $1,586.35   -$2.49
+    downgrades                     3     0     0     $687.01     $744.00  +$56.99
+    upgrades for a few days        2     0     0     $820.32     $849.99  +$29.67
+    undoes an upgrade that day     0     3     0     $984.00     $984.00    $0.00
+    undoes a downgrade later       4     0     0     $904.53     $912.00   +$7.47
+    changes at a month's end       2     0     1   $1,486.66   $1,490.94   +$4.28
+    Everyone                      11    10     4  $10,227.36  $10,323.28  +$95.92
+
+    Largest increases  Habit           Old      New   Change
+    alder-12           downgrades  $192.83  $223.00  +$30.17
+    alder-6            downgrades  $344.84  $368.00  +$23.16
+
+    Birch's customers in 2026
+    {birch_rules}
+
+    Paying more: 1 of 25, by $0.04 in all.
+    Paying less: 11, by $10.24 in all.
+
+    A customer who              More  Same  Less        Old        New   Change
+    never changes plan             0     5     0    $353.40    $353.40    $0.00
+    upgrades                       1     0     6    $656.23    $655.31   -$0.92
+    downgrades                     0     6     0    $250.78    $250.78    $0.00
+    undoes an upgrade that day     0     0     3    $266.50    $257.64   -$8.86
+    undoes a downgrade later       0     2     0    $131.76    $131.76    $0.00
+    changes at a month's end       0     0     2    $223.39    $222.97   -$0.42
+    Everyone                       1    13    11  $1,882.06  $1,871.86  -$10.20
+
+    Largest increases  Habit        Old     New  Change
+    birch-9            upgrades  $59.23  $59.27  +$0.04
+
+    """
+}
+
 test "five increases are listed by default" {
   expect run_with("--customers 50") == 0 and Stdout.out.utf8_lossy().count("\nalder-") == 5
 }
@@ -82,13 +130,69 @@ test "real customers are compared" {
     """
 }
 
+test "a real customer's habit is one of four, and --top 0 lists nobody" {
+  save_rows("""
+    alder,both,2025-03-01,Plus,20.00
+    alder,both,2026-04-11,Pro,40.00
+    alder,both,2026-04-21,Basic,10.00
+    alder,down,2025-03-01,Pro,40.00
+    alder,down,2026-01-31,Basic,10.00
+    alder,up,2025-03-01,Basic,10.00
+    alder,up,2026-02-28,Pro,40.00
+    alder,same,2025-03-01,Pro,40.00
+    alder,same,2026-06-09,Twin,40.00
+    birch,left,2024-03-01,Solo,3.49
+    birch,left,2025-08-01,No plan,0.00
+
+    """)
+  expect run_with("--histories export.csv --days thirty --top 0") == 0
+  expect Stdout.out == """
+    {matched_on("6,405")}
+    Rows: 11 read, 0 after 2026.
+
+    Trial policy: thirty-day months, each bill rounded once,
+      upgrades from the next day, downgrades from the next month.
+
+    Alder's customers in 2026
+    {alder_rules}
+
+    Paying more: 2 of 4, by $10.33 in all.
+    Paying less: 1, by $3.00 in all.
+
+    A customer who           More  Same  Less        Old        New  Change
+    never changes price         0     1     0    $480.00    $480.00   $0.00
+    upgrades                    0     0     1    $423.00    $420.00  -$3.00
+    downgrades                  1     0     0    $149.00    $150.00  +$1.00
+    upgrades and downgrades     1     0     0    $163.34    $172.67  +$9.33
+    Everyone                    2     1     1  $1,215.34  $1,222.67  +$7.33
+
+    Birch's customers in 2026
+    {birch_rules}
+
+    Paying more: 0 of 1, by $0.00 in all.
+    Paying less: 0, by $0.00 in all.
+
+    A customer who       More  Same  Less    Old    New  Change
+    never changes price     0     1     0  $0.00  $0.00   $0.00
+    Everyone                0     1     0  $0.00  $0.00   $0.00
+
+    """
+}
+
 test "a file with no rows has no customers" {
   save_rows("")
   expect run_with("--histories export.csv") == 0
-  expect Stdout.out.contains(" 6,400 histories.\nRows: 0 read, 0 after 2026.\n")
-  expect Stdout.out.ends_with(
-    "\n\nAlder has no customers in 2026.\n\nBirch has no customers in 2026.\n"
-  )
+  expect Stdout.out == """
+    {matched_on("6,400")}
+    Rows: 0 read, 0 after 2026.
+
+    {common_policy}
+
+    Alder has no customers in 2026.
+
+    Birch has no customers in 2026.
+
+    """
 }
 
 test "the report shows an invisible mark in an id, so it isn't taken for another customer's" {
