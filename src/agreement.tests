@@ -1,5 +1,5 @@
+import ./made_up_customers
 import ./samples { april, exported, large, small, two_months }
-import ./customers
 
 // The four months have 15, 21, 28 and 36 pairs of days, and there are 64 choices of plans for each.
 test "both settings agree with Python on the edge cases and the made-up customers" {
@@ -9,7 +9,9 @@ test "both settings agree with Python on the edge cases and the made-up customer
 test "Python is asked about the edge cases, and then about each customer that the seed makes" {
   var expected = edge_cases.histories()
   for company in Company.all {
-    for number in 1..=3 { expected.push(customers.made_up(7, company, number).history) }
+    for number in 1..=3 {
+      expected.push(made_up_customers.from_seed(7, company, number).history)
+    }
   }
 
   expect check_all(:made_up(7, 3)) == expected.size

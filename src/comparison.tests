@@ -1,8 +1,9 @@
+import ./made_up_customers
 import ./old_billing { OldBilling }
 import ./policy { common }
 import ./samples { april, large, small, two_months }
 
-fn paying(number: customers.Number, before: Usd, after: Usd) -> Outcome {
+fn paying(number: made_up_customers.Number, before: Usd, after: Usd) -> Outcome {
   Outcome { id: Id { company: :alder, name: "{number}" }, habit: :growing, before, after }
 }
 
@@ -23,7 +24,7 @@ test "each customer appears once, with what their own company's Python billed" {
   expect group.size == 30
   for index, outcome in group {
     expect outcome.id == Id { company, name: "{index + 1}" }
-    history = customers.made_up(7, company, index + 1).history
+    history = made_up_customers.from_seed(7, company, index + 1).history
     old_bills = if company == :alder {
       OldBilling.alder(history)
     } else {

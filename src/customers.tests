@@ -1,85 +1,5 @@
-expect Company.all.all(company => plans_of(company).map(plan => plan.price).is_sorted())
-expect Habit.all.sum(habit => habit.share) == 100
 expect "{Id { company: :birch, name: "7" }}" == "birch-7"
-
-expect ["", "alder", "alder-", "alder-0", "alder--1", "cedar-1"].all(
-  text => Id.read(text)?.number() is none
-)
-
 expect Id.read("alder-AC-7") == Id { company: :alder, name: "AC-7" }
-expect Id.read("alder-007")?.number() == 7
+expect ["", "alder", "cedar-1"].all(text => Id.read(text) is none)
 
 test "an id reads back" (id: Id) { expect Id.read("{id}") == id }
-
-test "any customer has a whole year, and only a steady one never asks for another plan" (
-  seed: Int,
-  company: Company,
-  number: Number,
-) {
-  customer = made_up(seed, company, number)
-  months = customer.history.months
-  requests = months.flat_map(month => month.requests)
-
-  expect months.size == 12 and months[0].period == time.YearMonth { year, month: 1 }
-  expect requests.any(request => request.plan != customer.history.first_plan)
-    == (customer.habit != :steady)
-}
-
-test "each company has its own customers, with every habit that has a share" {
-  alder = List.filled_by(100, index => made_up(1, :alder, index + 1))
-  birch = List.filled_by(100, index => made_up(1, :birch, index + 1))
-
-  expect alder.map(customer => customer.history) != birch.map(customer => customer.history)
-  expect Habit.all
-    .filter(habit => habit is not :same_price | :both_ways)
-    .all(habit => (alder.any(c => c.habit == habit) and birch.any(c => c.habit == habit)))
-}
-
-test "the seed decides the history" {
-  expect made_up(1, :alder, 1) == made_up(1, :alder, 1)
-  expect made_up(1, :alder, 1) != made_up(2, :alder, 1)
-}
-
-// One customer may have the same history under two seeds by chance, but not twenty of them.
-fn first_customers(seed: Int, company: Company) -> List<Customer> {
-  List.filled_by(20, index => made_up(seed, company, index + 1))
-}
-
-test "the seed -1 doesn't make up the largest seed's customers" {
-  expect first_customers(-1, :alder) != first_customers(Int.max_value(), :alder)
-}
-
-test "every bit of the seed counts" (seed: Int, company: Company) {
-  original = first_customers(seed, company)
-  for bit in 0..64 {
-    other = Int.wrap(u64.wrap(seed) ^ (u64(1) << bit))
-    expect first_customers(other, company) != original
-  }
-}
-
-// The report's rows are labeled by habit. One who has run out of plans asks for the same one again.
-test "each month's requests are what the customer's habit says" (
-  seed: Int,
-  company: Company,
-  number: Number,
-) {
-  customer = made_up(seed, company, number)
-  var held = customer.history.first_plan
-  for month in customer.history.months {
-    final = month.requests.last() else continue
-    first = month.requests[0]
-    is_single = month.requests.size == 1
-    goes_back = month.requests.size == 2 and final.plan == held
-    expect match customer.habit {
-      :steady | :same_price | :both_ways => false
-      :growing => is_single and first.plan.price >= held.price
-      :shrinking => is_single and first.plan.price <= held.price
-      :borrowing => goes_back and first.plan.price > held.price and first.day < final.day
-      :slipping => goes_back and first.plan.price > held.price and first.day == final.day
-      :wavering => goes_back and first.plan.price < held.price and first.day < final.day
-      :last_minute => is_single and first.day > days_in(month.period) - 3
-    }
-
-    held = final.plan
-  }
-}

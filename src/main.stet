@@ -8,6 +8,7 @@ import ./company { Company }
 import ./comparison
 import ./customers { Id }
 import ./export
+import ./made_up_customers
 import ./policy { DayCount, Policy, Rounding, Timing }
 import ./report
 import ./roster { Roster }
@@ -43,8 +44,8 @@ data Options {
     histories is none or customers is none, "--customers can't be used with --histories",
     histories is not none or year is none, "--year needs --histories",
     not csv or show is none, "--show can't be used with --csv",
-    histories is not none or show is none or show?.number() is not none, "--show isn't valid",
-    histories is not none or (show?.number() else 0) <= (customers else default_count),
+    histories is not none or show is none or number_in(show) is not none, "--show isn't valid",
+    histories is not none or (number_in(show) else 0) <= (customers else default_count),
     "--show names a customer beyond --customers"
 
 Options is cli.Cli {
@@ -54,6 +55,8 @@ Options is cli.Cli {
   downgrades as "--downgrades",
   rounding as "--rounding"
 }
+
+fn number_in(show: Id?) -> Int? { made_up_customers.number_of(try show) }
 
 // This spells out the range of a Size, since --help would give both minimums for `Size where …`.
 type Count = Int where 1 <= it <= 1 << 56

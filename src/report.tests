@@ -1,5 +1,6 @@
 import ./customers { Id }
 import ./history { Plan }
+import ./made_up_customers
 import ./model
 import ./samples { april, exported, large, medium, small, two_months }
 
@@ -7,7 +8,7 @@ expect amounts(1234.50, 1234.51) == ["$1,234.50", "$1,234.51", "+$0.01"]
 expect amounts(10, 2.50) == ["$10.00", "$2.50", "-$7.50"]
 expect amounts(0, 0) == ["$0.00", "$0.00", "$0.00"]
 
-fn paying(number: customers.Number, habit: Habit, before: Usd, after: Usd) -> Outcome {
+fn paying(number: made_up_customers.Number, habit: Habit, before: Usd, after: Usd) -> Outcome {
   Outcome { id: Id { company: :birch, name: "{number}" }, habit, before, after }
 }
 
@@ -130,10 +131,10 @@ test "a statement shows each month, and which plan each day was on" {
 test "a statement's bills and plans are the model's, under any policy" (
   seed: Int,
   company: Company,
-  number: customers.Number,
+  number: made_up_customers.Number,
   proposed: Policy,
 ) {
-  customer = customers.made_up(seed, company, number)
+  customer = made_up_customers.from_seed(seed, company, number)
   before = model.bills(customer.history, company.settings)
   after = model.bills(customer.history, proposed)
   lines = statement(customer, proposed).lines().map(line => line.words().list().join(" "))

@@ -4,6 +4,7 @@ import ./company { Company }
 import ./customers { Customer, Id }
 import ./export { Row }
 import ./export_rules
+import ./made_up_customers
 import ./real_customers
 import ./repeats
 
@@ -48,7 +49,7 @@ fn BilledYear.side(self, company: Company) -> [Customer] {
 
 pub fn Roster.year(self) -> time.Year {
   match self {
-    :made_up(_, _) => customers.year
+    :made_up(_, _) => made_up_customers.year
     :real(billed) => billed.year
   }
 }
@@ -68,11 +69,14 @@ pub fn Roster.count(self, company: Company) -> Size {
 pub fn Roster.customer(self, company: Company, index: Int) -> Customer {
   require 0 <= index < @count(company)
 
-  claim if self is :made_up(seed, _) { result == customers.made_up(seed, company, index + 1) }
+  claim if self is :made_up(seed, _) {
+    result == made_up_customers.from_seed(seed, company, index + 1)
+  }
+
   claim if self is :real(billed) { result == billed.side(company)[index] }
 
   match self {
-    :made_up(seed, _) => customers.made_up(seed, company, index + 1)
+    :made_up(seed, _) => made_up_customers.from_seed(seed, company, index + 1)
     :real(billed) => billed.side(company)[index]
   }
 }
@@ -88,10 +92,12 @@ pub fn Roster.find(self, id: Id) -> Int? {
     }
   }
 
-  claim if self is :made_up(_, _) and result is some(index) { id.number() == index + 1 }
+  claim if self is :made_up(_, _) and result is some(index) {
+    made_up_customers.number_of(id) == index + 1
+  }
 
   match self {
-    :made_up(_, count) => if id.number() is some(number) and number <= count {
+    :made_up(_, count) => if made_up_customers.number_of(id) is some(number) and number <= count {
       number - 1
     } else {
       none

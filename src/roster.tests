@@ -1,10 +1,11 @@
+import ./made_up_customers
 import ./samples { exported }
 
 test "a made-up customer is found by number" {
   roster = Roster.made_up(7, 3)
   expect ["1", "003", "4", "0", "x"].map(name => roster.find(Id { company: :birch, name }))
     == [some(0), some(2), none, none, none]
-  expect roster.customer(:birch, 2) == customers.made_up(7, :birch, 3)
+  expect roster.customer(:birch, 2) == made_up_customers.from_seed(7, :birch, 3)
 }
 
 test "a real customer is found by company and exact name, if they're billed" {

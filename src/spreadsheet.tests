@@ -1,4 +1,5 @@
 import ./history { Usd }
+import ./made_up_customers
 import ./model
 import ./samples { exported }
 
@@ -27,7 +28,7 @@ test "each row's figures are the model's, under any policy" (seed: Int, proposed
   var expected = "{csv_header}"
   for company in Company.all {
     for number in 1..=3 {
-      history = customers.made_up(seed, company, number).history
+      history = made_up_customers.from_seed(seed, company, number).history
       before = model.bills(history, company.settings)
       after = model.bills(history, proposed)
       var worst = ",", most: Usd = 0

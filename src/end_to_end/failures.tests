@@ -1,9 +1,9 @@
 // What the command does when an old function goes wrong, or its output is lost.
 import glue
 import ../company { Company }
-import ../customers
 import ../edge_cases
 import ../history { History, Usd }
+import ../made_up_customers
 import ../main { run_with, save_rows }
 import ../old_billing { OldBilling }
 import ../samples { exported }
@@ -51,7 +51,7 @@ test "a mismatch stops the command" {
 
 test "a cent of difference on either company's last customer stops the command" {
   (company, extra): (Company, Str) = each((:alder, ""), (:birch, "--show alder-1"))
-  history = customers.made_up(7, company, 4).history
+  history = made_up_customers.from_seed(7, company, 4).history
   with OldBilling = Misbehaving { company: :birch, history, fault: :last_bill_a_cent_out } {
     expect run_with("--customers 4 --seed 7 {extra}") == 1 and Stdout.out == ""
   }

@@ -1,13 +1,13 @@
 // The options choose the policy and the seed, for the comparison, --show and --csv alike.
 import ../company { Company }
 import ../comparison
-import ../customers
 import ../main { run_with }
 import ../model
 import ../policy { Policy }
 import ../report
 import ../spreadsheet
 import ./expected { matched_on }
+import ../made_up_customers
 
 with main
 
@@ -52,7 +52,7 @@ const trial_heading = """
 test "the comparison is of the seed's customers, under the policy in its heading" {
   sections = Company.all.map(company => {
     outcomes = List.filled_by(20, index => {
-      customer = customers.made_up(7, company, index + 1)
+      customer = made_up_customers.from_seed(7, company, index + 1)
       comparison.Outcome {
         id: customer.id,
         habit: customer.habit,
@@ -69,10 +69,10 @@ test "the comparison is of the seed's customers, under the policy in its heading
 }
 
 test "--show is of the seed's customer, under the policy in its heading" {
-  statement = report.statement(customers.made_up(7, :alder, 2), trial)
+  statement = report.statement(made_up_customers.from_seed(7, :alder, 2), trial)
 
-  expect statement != report.statement(customers.made_up(1, :alder, 2), trial)
-  expect statement != report.statement(customers.made_up(7, :alder, 2), policy.common)
+  expect statement != report.statement(made_up_customers.from_seed(1, :alder, 2), trial)
+  expect statement != report.statement(made_up_customers.from_seed(7, :alder, 2), policy.common)
   expect run_with("{trial_options} --show alder-2") == 0
     and Stdout.out == "{trial_heading}\n{statement}"
 }
