@@ -9,7 +9,12 @@ import ./real_customers
 
 // Each of the company's customers who has a row by the end of the year is there once, in order, and
 // nobody else is. Each is made from all of their own rows apart from repeats, and nobody else's.
-pub spec fn are_billed(billed: [Customer], rows: [Row], company: Company, year: time.Year) -> Bool {
+pub spec fn are_customers_of(
+  billed: [Customer],
+  rows: [Row],
+  company: Company,
+  year: time.Year,
+) -> Bool {
   billed.strictly_sorted((a, b) => a.id.name < b.id.name)
     and every row in rows {
       if row.id.company == company and row.date.year <= year {
@@ -44,10 +49,11 @@ pub spec fn without_repeats(rows: [Row]) -> [Row] {
   claim every row: Row { result.has(row) == rows.has(row) }
 
   once = first_copies(rows)
-  if closing_plan(once) == closing_plan(rows) { once } else { once + rows[rows.size - 1..] }
+  if last_plan(once) == last_plan(rows) { once } else { once + rows[rows.size - 1..] }
 }
 
-pub spec fn closing_plan(rows: [Row]) -> Plan? { rows.last()?.plan }
+// The plan that the last row asks for.
+pub spec fn last_plan(rows: [Row]) -> Plan? { rows.last()?.plan }
 
 // The rows that don't equal an earlier one.
 pub spec fn first_copies(rows: [Row]) -> [Row] {
@@ -75,7 +81,7 @@ pub spec fn are_oldest_first(rows: [Row]) -> Bool {
 }
 
 // On each date, both lists have the same rows in the same order.
-pub spec fn have_same_days(a: [Row], b: [Row]) -> Bool {
+pub spec fn have_same_rows_by_date(a: [Row], b: [Row]) -> Bool {
   every date: time.Date { dated(date, a) == dated(date, b) }
 }
 
@@ -143,13 +149,15 @@ pub spec fn wanted_before(index: Int, first_plan: Plan, asked: [Row]) -> Usd {
 
 // Reordering a file changes no customer, so long as each one's rows of one date keep their order.
 pub proof fn order_is_ignored(a: [Row], b: [Row], company: Company, year: time.Year) {
-  require every id: Id { have_same_days(rows_of(id, a, year), rows_of(id, b, year)) }
+  require every id: Id {
+    have_same_rows_by_date(rows_of(id, a, year), rows_of(id, b, year))
+  }
 
   claim if real_customers.billed(a, company, year) returns from_a {
     if real_customers.billed(b, company, year) returns from_b { from_a == from_b }
   }
 
-  alike_are_billed_alike(a, b, company, year)
+  same_customers(a, b, company, year)
 }
 
 // Writing a row twice in succession changes no customer.
@@ -160,7 +168,9 @@ pub proof fn doubling_is_ignored(a: [Row], b: [Row], at: Int, company: Company, 
     if real_customers.billed(b, company, year) returns from_b { from_a == from_b }
   }
 
-  prove every id: Id { are_alike(rows_of(id, a, year), rows_of(id, b, year)) } by {
+  prove every id: Id {
+    have_same_kept_rows(rows_of(id, a, year), rows_of(id, b, year))
+  } by {
     prove every date: time.Date {
       without_repeats(dated(date, rows_of(id, a, year)))
         == without_repeats(dated(date, rows_of(id, b, year)))
@@ -179,7 +189,7 @@ pub proof fn doubling_is_ignored(a: [Row], b: [Row], at: Int, company: Company, 
     }
   }
 
-  alike_are_billed_alike(a, b, company, year)
+  same_customers(a, b, company, year)
 }
 
 proof fn day_of_parts(date: time.Date, id: Id, a: [Row], b: [Row], c: [Row], year: time.Year) {
@@ -202,7 +212,7 @@ pub proof fn only_repeats_are_skipped(kept: [Row], id: Id, rows: [Row], year: ti
   require repeat_count(rows, year) == 0
 
   claim are_kept_from(kept, rows_of(id, rows, year))
-    == have_same_days(kept, rows_of(id, rows, year))
+    == have_same_rows_by_date(kept, rows_of(id, rows, year))
 
   prove every date: time.Date {
     without_repeats(dated(date, rows_of(id, rows, year))) == dated(date, rows_of(id, rows, year))
@@ -220,14 +230,16 @@ proof fn all_are_first_copies(date: time.Date, id: Id, rows: [Row], year: time.Y
 }
 
 // Two versions of a customer's rows leave the same ones on each date, once repeats are skipped.
-spec fn are_alike(a: [Row], b: [Row]) -> Bool {
+spec fn have_same_kept_rows(a: [Row], b: [Row]) -> Bool {
   every date: time.Date {
     without_repeats(dated(date, a)) == without_repeats(dated(date, b))
   }
 }
 
-proof fn alike_are_billed_alike(a: [Row], b: [Row], company: Company, year: time.Year) {
-  require every id: Id { are_alike(rows_of(id, a, year), rows_of(id, b, year)) }
+proof fn same_customers(a: [Row], b: [Row], company: Company, year: time.Year) {
+  require every id: Id {
+    have_same_kept_rows(rows_of(id, a, year), rows_of(id, b, year))
+  }
 
   claim if real_customers.billed(a, company, year) returns from_a {
     if real_customers.billed(b, company, year) returns from_b { from_a == from_b }
@@ -235,14 +247,14 @@ proof fn alike_are_billed_alike(a: [Row], b: [Row], company: Company, year: time
 
   if real_customers.billed(a, company, year) returns from_a {
     if real_customers.billed(b, company, year) returns from_b {
-      all_are_kept(from_a, from_b, a, b, company, year)
-      all_are_kept(from_b, from_a, b, a, company, year)
+      none_is_missing(from_a, from_b, a, b, company, year)
+      none_is_missing(from_b, from_a, b, a, company, year)
       same_members_sorted(from_a, from_b, (x, y) => x.id.name < y.id.name)
     }
   }
 }
 
-proof fn all_are_kept(
+proof fn none_is_missing(
   from_a: [Customer],
   from_b: [Customer],
   a: [Row],
@@ -250,8 +262,10 @@ proof fn all_are_kept(
   company: Company,
   year: time.Year,
 ) {
-  require are_billed(from_a, a, company, year), are_billed(from_b, b, company, year)
-  require every id: Id { are_alike(rows_of(id, a, year), rows_of(id, b, year)) }
+  require are_customers_of(from_a, a, company, year), are_customers_of(from_b, b, company, year)
+  require every id: Id {
+    have_same_kept_rows(rows_of(id, a, year), rows_of(id, b, year))
+  }
 
   claim every customer in from_a { from_b.has(customer) } by {
     own_a = rows_of(customer.id, a, year)
@@ -268,13 +282,15 @@ proof fn all_are_kept(
 }
 
 proof fn same_customer(x: Customer, y: Customer, a: [Row], b: [Row], year: time.Year) {
-  require x.id == y.id, has_rows(x, a, year), has_rows(y, b, year), are_alike(a, b)
+  require x.id == y.id, has_rows(x, a, year), has_rows(y, b, year), have_same_kept_rows(a, b)
 
   claim x == y
 
   prove every first: List<Row> {
     every second: List<Row> {
-      if are_oldest_first(first) and are_oldest_first(second) and have_same_days(first, second) {
+      if are_oldest_first(first)
+          and are_oldest_first(second)
+          and have_same_rows_by_date(first, second) {
         first == second
       }
     }
@@ -285,7 +301,7 @@ proof fn same_customer(x: Customer, y: Customer, a: [Row], b: [Row], year: time.
 
 // There's only one way to put rows oldest first while each date's keep their order.
 proof fn orders_agree(a: [Row], b: [Row]) {
-  require are_oldest_first(a), are_oldest_first(b), have_same_days(a, b)
+  require are_oldest_first(a), are_oldest_first(b), have_same_rows_by_date(a, b)
 
   claim a == b
 

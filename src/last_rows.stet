@@ -4,21 +4,21 @@ import ./billing { wanted_after }
 import ./customers { Customer }
 import ./export { Row }
 import ./export_rules {
-  are_kept_from, are_oldest_first, asked_in, closing_plan, dated, has_rows, is_made_from,
-  is_request, opening_plan, opens_on_new_year, requests_in,
+  are_kept_from, are_oldest_first, asked_in, last_plan, dated, has_rows, is_made_from, is_request,
+  opening_plan, opens_on_new_year, requests_in,
 }
 import ./history { History, Month, Plan, Request }
 import ./policy { common }
 import ./schedule { common_plan_on, daily_plans }
 
 // Both lists have rows on the same dates, and each date's last row asks for the same plan.
-pub spec fn end_alike(a: [Row], b: [Row]) -> Bool {
-  every date: time.Date { closing_plan(dated(date, a)) == closing_plan(dated(date, b)) }
+pub spec fn have_same_last_plans(a: [Row], b: [Row]) -> Bool {
+  every date: time.Date { last_plan(dated(date, a)) == last_plan(dated(date, b)) }
 }
 
 // `a` and `b` are the two customers' own rows, as `real_customers.billed` claims to use them.
 pub proof fn only_last_rows_count(x: Customer, y: Customer, a: [Row], b: [Row], year: time.Year) {
-  require has_rows(x, a, year), has_rows(y, b, year), end_alike(a, b)
+  require has_rows(x, a, year), has_rows(y, b, year), have_same_last_plans(a, b)
 
   claim billing.invoices(x.history, common) == billing.invoices(y.history, common)
 
@@ -30,42 +30,50 @@ pub proof fn only_last_rows_count(x: Customer, y: Customer, a: [Row], b: [Row], 
           and are_oldest_first(kept_b)
           and are_kept_from(kept_b, b)
           and is_made_from(y, kept_b, year) {
-        are_alike(x.history, y.history)
+        have_same_opening_and_last_requests(x.history, y.history)
       }
     }
   } by {
-    made_alike(x, y, kept_a, kept_b, year)
+    same_opening_and_last_requests(x, y, kept_a, kept_b, year)
   }
 
-  billed_alike(x.history, y.history)
+  same_invoices(x.history, y.history)
 }
 
 spec fn last_asked_on(day: Int, requests: [Request]) -> Plan? {
   requests.last_where(request => request.day == day)?.plan
 }
 
-spec fn days_end_alike(a: Month, b: Month) -> Bool {
+// Both versions of a month have requests on the same days, and each day's last is for the same
+// plan.
+spec fn have_same_last_requests(a: Month, b: Month) -> Bool {
   a.period == b.period and every day: Int {
     last_asked_on(day, a.requests) == last_asked_on(day, b.requests)
   }
 }
 
-spec fn are_alike(a: History, b: History) -> Bool {
+spec fn have_same_opening_and_last_requests(a: History, b: History) -> Bool {
   a.first_plan == b.first_plan
     and a.months.size == b.months.size
-    and every index, month in a.months { days_end_alike(month, b.months[index]) }
+    and every index, month in a.months { have_same_last_requests(month, b.months[index]) }
 }
 
-// First, such rows make histories that open alike, and whose days end alike.
-proof fn made_alike(x: Customer, y: Customer, a: [Row], b: [Row], year: time.Year) {
-  require are_oldest_first(a), are_oldest_first(b), end_alike(a, b)
+// First, rows with the same last plans make histories with the same opening and last requests.
+proof fn same_opening_and_last_requests(
+  x: Customer,
+  y: Customer,
+  a: [Row],
+  b: [Row],
+  year: time.Year,
+) {
+  require are_oldest_first(a), are_oldest_first(b), have_same_last_plans(a, b)
   require is_made_from(x, a, year), is_made_from(y, b, year)
 
-  claim are_alike(x.history, y.history)
+  claim have_same_opening_and_last_requests(x.history, y.history)
 
-  open_alike(a, b, year)
+  same_opening(a, b, year)
   prove every index, month in x.history.months {
-    days_end_alike(month, y.history.months[index])
+    have_same_last_requests(month, y.history.months[index])
   } by {
     prove every day: Int {
       last_asked_on(day, requests_in(month.period, asked_in(year, a)))
@@ -78,11 +86,11 @@ proof fn made_alike(x: Customer, y: Customer, a: [Row], b: [Row], year: time.Yea
   }
 }
 
-proof fn open_alike(a: [Row], b: [Row], year: time.Year) {
-  require are_oldest_first(a), are_oldest_first(b), end_alike(a, b)
+proof fn same_opening(a: [Row], b: [Row], year: time.Year) {
+  require are_oldest_first(a), are_oldest_first(b), have_same_last_plans(a, b)
 
   claim opening_plan(a, year) == opening_plan(b, year)
-  claim end_alike(asked_in(year, a), asked_in(year, b))
+  claim have_same_last_plans(asked_in(year, a), asked_in(year, b))
 
   prove every row in a {
     any other in b { other.date == row.date }
@@ -94,7 +102,7 @@ proof fn open_alike(a: [Row], b: [Row], year: time.Year) {
 
   prove opens_on_new_year(a, year) == opens_on_new_year(b, year)
   prove every date: time.Date {
-    closing_plan(dated(date, asked_in(year, a))) == closing_plan(dated(date, asked_in(year, b)))
+    last_plan(dated(date, asked_in(year, a))) == last_plan(dated(date, asked_in(year, b)))
   } by {
     asked_on(date, a, year)
     asked_on(date, b, year)  // The same goes for the other list.
@@ -114,7 +122,7 @@ proof fn opening_row(rows: [Row], year: time.Year) {
   require are_oldest_first(rows)
 
   claim if rows.last_where(row => not is_request(row.date, rows, year)) is some(latest) {
-    closing_plan(dated(latest.date, rows)) == latest.plan
+    last_plan(dated(latest.date, rows)) == latest.plan
       and every row in rows { is_request(row.date, rows, year) or row.date <= latest.date }
   }
 }
@@ -126,15 +134,15 @@ spec fn on_day(day: Int, period: time.YearMonth, rows: [Row]) -> [Row] {
 }
 
 proof fn last_request(day: Int, period: time.YearMonth, rows: [Row]) {
-  claim last_asked_on(day, requests_in(period, rows)) == closing_plan(on_day(day, period, rows))
+  claim last_asked_on(day, requests_in(period, rows)) == last_plan(on_day(day, period, rows))
 
   if not rows.is_empty() { last_request(day, period, rows[..rows.size - 1]) }
 }
 
 proof fn same_day(day: Int, period: time.YearMonth, a: [Row], b: [Row]) {
-  require end_alike(a, b)
+  require have_same_last_plans(a, b)
 
-  claim closing_plan(on_day(day, period, a)) == closing_plan(on_day(day, period, b))
+  claim last_plan(on_day(day, period, a)) == last_plan(on_day(day, period, b))
 
   if (on_day(day, period, a) + on_day(day, period, b)).first() is some(row) {
     prove on_day(day, period, a) == dated(row.date, a)
@@ -143,35 +151,35 @@ proof fn same_day(day: Int, period: time.YearMonth, a: [Row], b: [Row]) {
 }
 
 // Second, such histories have the same invoices.
-proof fn billed_alike(a: History, b: History) {
-  require are_alike(a, b)
+proof fn same_invoices(a: History, b: History) {
+  require have_same_opening_and_last_requests(a, b)
 
   claim billing.invoices(a, common) == billing.invoices(b, common)
 
   if billing.invoices(a, common) returns from_a {
     if billing.invoices(b, common) returns from_b {
       prove every index, invoice in from_a { invoice == from_b[index] } by {
-        wanted_alike(a, b, index)
+        same_wanted_plan(a, b, index)
         same_plans(wanted_after(a.first_plan, a.months[..index]), a.months[index], b.months[index])
       }
     }
   }
 }
 
-proof fn wanted_alike(a: History, b: History, count: Int) {
-  require are_alike(a, b), 0 <= count <= a.months.size
+proof fn same_wanted_plan(a: History, b: History, count: Int) {
+  require have_same_opening_and_last_requests(a, b), 0 <= count <= a.months.size
 
   claim wanted_after(a.first_plan, a.months[..count])
     == wanted_after(b.first_plan, b.months[..count])
 
   if count > 0 {
-    wanted_alike(a, b, count - 1)
-    close_alike(a.months[count - 1], b.months[count - 1])
+    same_wanted_plan(a, b, count - 1)
+    same_final_request(a.months[count - 1], b.months[count - 1])
   }
 }
 
-proof fn close_alike(a: Month, b: Month) {
-  require days_end_alike(a, b)
+proof fn same_final_request(a: Month, b: Month) {
+  require have_same_last_requests(a, b)
 
   claim a.requests.last()?.plan == b.requests.last()?.plan
 
@@ -180,7 +188,7 @@ proof fn close_alike(a: Month, b: Month) {
 }
 
 proof fn same_plans(opening: Plan, a: Month, b: Month) {
-  require days_end_alike(a, b)
+  require have_same_last_requests(a, b)
 
   claim daily_plans(opening, a, common) == daily_plans(opening, b, common)
 
@@ -192,7 +200,7 @@ proof fn same_plans(opening: Plan, a: Month, b: Month) {
 }
 
 proof fn same_plan_on(day: Int, opening: Plan, a: Month, b: Month) {
-  require day >= 1, days_end_alike(a, b)
+  require day >= 1, have_same_last_requests(a, b)
 
   claim common_plan_on(day, opening, a.requests) == common_plan_on(day, opening, b.requests)
 

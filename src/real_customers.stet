@@ -11,7 +11,7 @@ const no_plan = Plan { name: "No plan", price: 0 }
 
 // Returns the company's customers who are billed in the year, in the byte order of their ids.
 pub fn billed(rows: [Row], company: Company, year: time.Year) -> List<Customer> {
-  claim export_rules.are_billed(result, rows, company, year)
+  claim export_rules.are_customers_of(result, rows, company, year)
 
   by_id = rows_by_id(rows, company, year)
   ids = by_id.keys().sorted_by(id => id.name[..])
