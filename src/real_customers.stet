@@ -77,11 +77,20 @@ fn billed_rows(rows: [Row]) -> List<Row> {
     prove own == dated(date, rows)
     prove not dates[..done].has(date)
     kept = repeats.skip(own)
-    proof export_rules.date_appended(ordered, kept, date)
+    proof date_appended(ordered, kept, date)
     ordered.extend(kept)
   }
 
   ordered
+}
+
+// Adding rows of one date leaves the other dates alone.
+pub proof fn date_appended(earlier: [Row], added: [Row], date: time.Date) {
+  require every row in added { row.date == date }
+
+  claim every each: time.Date {
+    dated(each, earlier + added) == dated(each, earlier) + if each == date { added } else { [] }
+  }
 }
 
 // Returns how many of the rows lead up to the opening plan. The rest are the year's requests.
