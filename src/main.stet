@@ -6,7 +6,7 @@ import io
 import ./agreement
 import ./company { Company }
 import ./comparison
-import ./customers { Id }
+import ./customers { Customer, Id }
 import ./export
 import ./made_up_customers
 import ./policy { DayCount, Policy, Rounding, Timing }
@@ -43,10 +43,7 @@ data Options {
   where histories is none or seed is none, "--seed can't be used with --histories",
     histories is none or customers is none, "--customers can't be used with --histories",
     histories is not none or year is none, "--year needs --histories",
-    not csv or show is none, "--show can't be used with --csv",
-    histories is not none or show is none or number_in(show) is not none, "--show isn't valid",
-    histories is not none or (number_in(show) else 0) <= (customers else default_count),
-    "--show names a customer beyond --customers"
+    not csv or show is none, "--show can't be used with --csv"
 
 Options is cli.Cli {
   show as "--show ID",
@@ -55,8 +52,6 @@ Options is cli.Cli {
   downgrades as "--downgrades",
   rounding as "--rounding"
 }
-
-fn number_in(show: Id?) -> Int? { made_up_customers.number_of(try show) }
 
 // This spells out the range of a Size, since --help would give both minimums for `Size where …`.
 type Count = Int where 1 <= it <= 1 << 56
@@ -130,10 +125,7 @@ fn run(options: Options) -> Text {
   }
 
   roster = options.roster()
-  shown = options.show.map(id => {
-    roster.customer(id.company, roster.find(id) else fail NotBilled { year: roster.year() })
-  })
-
+  shown = options.show.map(id => customer_to_show(id, roster))
   tested = agreement.check_all(roster)
   proposed = options.proposed()
   if options.csv { return spreadsheet.of(roster, proposed) }
@@ -153,10 +145,19 @@ fn run(options: Options) -> Text {
   sections.join("\n")
 }
 
+fn customer_to_show(id: Id, roster: Roster) -> Customer {
+  if roster.find(id) is some(index) { return roster.customer(id.company, index) }
+
+  if roster is :real(billed) { fail NotBilled { year: billed.year } }
+  if made_up_customers.number_of(id) is none { fail cli.invalid("prorate", "--show isn't valid") }
+  fail cli.invalid("prorate", "--show names a customer beyond --customers")
+}
+
 fn main() -> u8 {
   options = cli.read<Options>("prorate") catch e { return cli.report(e) }
   output = run(options) catch e {
     return match e {
+      cli.Error(error) => cli.report(error)
       io.Error(error) => stop(2, ["{error}"])
       export.Refused(refused) => stop(2, refused.bad_lines.map(bad => "{bad}"))
       NotBilled(missing) => stop(2, ["--show names somebody who isn't billed in {missing.year}"])
