@@ -14,14 +14,6 @@ import ./report
 import ./roster { Roster }
 import ./spreadsheet
 
-// Nobody is compared or shown until both settings have matched Python on their own history.
-claim before comparison.Outcome.of(customer, _) { agreement.has_agreed_on(customer.history) }
-claim before report.statement(customer, _) { agreement.has_agreed_on(customer.history) }
-claim before spreadsheet.row(customer, _) { agreement.has_agreed_on(customer.history) }
-
-// Nothing at all reaches standard output until the whole check has passed.
-claim before io.write_stdout(_) { agreement.check_all returned _ }
-
 const default_year = 2026
 const default_count = 1000
 const default_seed = 1
@@ -82,50 +74,16 @@ fn Options.proposed(self) -> Policy {
   Policy { days: @days, upgrades: @upgrades, downgrades: @downgrades, rounding: @rounding }
 }
 
-spec fn Options.has_chosen(self, settings: Policy) -> Bool {
-  settings.days == @days
-    and settings.rounding == @rounding
-    and settings.upgrades == @upgrades
-    and settings.downgrades == @downgrades
-}
-
 fn run(options: Options) -> Text {
-  // The comparison takes the old bills from the compatibility settings, so it means nothing unless
-  // they agree with Python on these same customers.
-  claim before comparison.outcomes(_, compared, _) { agreement.check_all(compared) returned _ }
-
-  claim before report.statement(_, _) { agreement.check_all returned _ }
-
-  // The customers and the policy are the ones that the options chose.
-  claim before report.statement(customer, settings) {
-    options.show is some(id)
-      and any Options.roster(_) returned roster {
-        roster.find(id) is some(index) and customer == roster.customer(id.company, index)
-      }
-      and options.has_chosen(settings)
-  }
-
-  claim before comparison.outcomes(_, compared, settings) {
-    Options.roster(options) returned compared and options.has_chosen(settings)
-  }
-
-  claim before spreadsheet.of(listed, settings) {
-    Options.roster(options) returned listed and options.has_chosen(settings)
-  }
-
-  // Each company gets a section, which is made from all of its own outcomes.
+  // Each company gets a section. The claims below say what each step is given, and when.
   claim if succeeds and options.show is none and not options.csv {
     every company: Company { report.side(company: company) returned _ }
   }
 
-  claim before report.side(company, year, outcomes, top) {
-    top == options.top
-      and comparison.outcomes(company: company) returned outcomes
-      and any Options.roster(_) returned roster { year == roster.year() }
-  }
-
   roster = options.roster()
   shown = options.show.map(id => customer_to_show(id, roster))
+
+  // The old bills come from the compatibility settings, so they mean nothing unless this passes.
   tested = agreement.check_all(roster)
   proposed = options.proposed()
   if options.csv { return spreadsheet.of(roster, proposed) }
@@ -177,4 +135,61 @@ fn main() -> u8 {
 fn stop(exit_code: u8, reasons: [Text]) -> u8 {
   for reason in reasons { io.print_error("prorate: {reason}") }
   exit_code
+}
+
+// The rest of this file is about every run, whichever function makes the calls. First, nothing
+// comes before the check against Python. Each of these claims covers a different step.
+
+// Every customer's totals come from `Outcome.of`, so nobody is compared until both settings have
+// matched on their own history.
+claim before comparison.Outcome.of(customer, _) { agreement.has_agreed_on(customer.history) }
+
+// A CSV row and a statement have more than those totals, and could be made without them. A
+// statement is about one customer, but it still waits for everyone else's check.
+claim before spreadsheet.row(customer, _) { agreement.has_agreed_on(customer.history) }
+
+claim before report.statement(customer, _) {
+  agreement.has_agreed_on(customer.history) and agreement.check_all returned _
+}
+
+// The report counts the histories that were checked, so it has to compare that same roster.
+claim before comparison.outcomes(_, roster, _) { agreement.check_all(roster) returned _ }
+
+// Whatever the text is, even one about nobody, it isn't written until the whole check has passed.
+claim before io.write_stdout(_) { agreement.check_all returned _ }
+
+// Second, the comparison, --csv and --show get the customers and the policy that the options chose.
+
+claim before comparison.outcomes(_, roster, settings) { were_chosen(roster, settings) }
+claim before spreadsheet.of(roster, settings) { were_chosen(roster, settings) }
+
+claim before report.statement(customer, settings) {
+  any cli.read<Options>(_, _, _, _, _) returned options {
+    options.show is some(id)
+      and any Options.roster(_) returned roster {
+        roster.find(id) is some(index) and customer == roster.customer(id.company, index)
+      }
+      and options.has_chosen(settings)
+  }
+}
+
+// A company's section is made from all of its own outcomes, for the year and the --top that were
+// chosen.
+claim before report.side(company, year, outcomes, top) {
+  any cli.read<Options>(_, _, _, _, _) returned options { top == options.top }
+    and comparison.outcomes(company: company) returned outcomes
+    and any Options.roster(_) returned roster { year == roster.year() }
+}
+
+spec fn were_chosen(roster: Roster, settings: Policy) -> Bool {
+  any cli.read<Options>(_, _, _, _, _) returned options {
+    Options.roster(options) returned roster and options.has_chosen(settings)
+  }
+}
+
+spec fn Options.has_chosen(self, settings: Policy) -> Bool {
+  settings.days == @days
+    and settings.rounding == @rounding
+    and settings.upgrades == @upgrades
+    and settings.downgrades == @downgrades
 }
