@@ -21,8 +21,8 @@ pub proof fn order_is_ignored(a: [Row], b: [Row], company: Company, year: time.Y
     have_same_rows_by_date(rows_of(id, a, year), rows_of(id, b, year))
   }
 
-  claim if real_customers.billed(a, company, year) returns from_a {
-    if real_customers.billed(b, company, year) returns from_b { from_a == from_b }
+  claim if real_customers.from_rows(a, company, year) returns from_a {
+    if real_customers.from_rows(b, company, year) returns from_b { from_a == from_b }
   }
 
   same_customers(a, b, company, year)
@@ -32,8 +32,8 @@ pub proof fn order_is_ignored(a: [Row], b: [Row], company: Company, year: time.Y
 pub proof fn doubling_is_ignored(a: [Row], b: [Row], at: Int, company: Company, year: time.Year) {
   require 0 <= at < a.size, b == a[..at] + [a[at], a[at]] + a[at + 1..]
 
-  claim if real_customers.billed(a, company, year) returns from_a {
-    if real_customers.billed(b, company, year) returns from_b { from_a == from_b }
+  claim if real_customers.from_rows(a, company, year) returns from_a {
+    if real_customers.from_rows(b, company, year) returns from_b { from_a == from_b }
   }
 
   prove every id: Id {
@@ -109,12 +109,12 @@ proof fn same_customers(a: [Row], b: [Row], company: Company, year: time.Year) {
     have_same_kept_rows(rows_of(id, a, year), rows_of(id, b, year))
   }
 
-  claim if real_customers.billed(a, company, year) returns from_a {
-    if real_customers.billed(b, company, year) returns from_b { from_a == from_b }
+  claim if real_customers.from_rows(a, company, year) returns from_a {
+    if real_customers.from_rows(b, company, year) returns from_b { from_a == from_b }
   }
 
-  if real_customers.billed(a, company, year) returns from_a {
-    if real_customers.billed(b, company, year) returns from_b {
+  if real_customers.from_rows(a, company, year) returns from_a {
+    if real_customers.from_rows(b, company, year) returns from_b {
       none_is_missing(from_a, from_b, a, b, company, year)
       none_is_missing(from_b, from_a, b, a, company, year)
       same_members_sorted(from_a, from_b, (x, y) => x.id.name < y.id.name)

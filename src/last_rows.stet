@@ -16,7 +16,7 @@ pub spec fn have_same_last_plans(a: [Row], b: [Row]) -> Bool {
   every date: time.Date { last_plan(dated(date, a)) == last_plan(dated(date, b)) }
 }
 
-// `a` and `b` are the two customers' own rows, as `real_customers.billed` claims to use them.
+// `a` and `b` are the two customers' own rows, as `real_customers.from_rows` claims to use them.
 pub proof fn only_last_rows_count(x: Customer, y: Customer, a: [Row], b: [Row], year: time.Year) {
   require has_rows(x, a, year), has_rows(y, b, year), have_same_last_plans(a, b)
 

@@ -10,7 +10,7 @@ import ./repeats
 const no_plan = Plan { name: "No plan", price: 0 }
 
 // Returns the company's customers who are billed in the year, in the byte order of their ids.
-pub fn billed(rows: [Row], company: Company, year: time.Year) -> List<Customer> {
+pub fn from_rows(rows: [Row], company: Company, year: time.Year) -> List<Customer> {
   claim export_rules.are_customers_of(result, rows, company, year)
 
   by_id = rows_by_id(rows, company, year)
@@ -44,7 +44,7 @@ fn customer(id: Id, own: [Row], year: time.Year) -> Customer {
   claim result.id == id
   claim own.is_empty() or export_rules.has_rows(result, own, year)
 
-  rows = billed_rows(own)
+  rows = sorted_without_repeats(own)
   opened = opening_count(rows, year)
   first_plan = rows[..opened].last()?.plan else no_plan
   asked = rows[opened..]
@@ -60,7 +60,7 @@ fn customer(id: Id, own: [Row], year: time.Year) -> Customer {
 }
 
 // Puts the rows oldest first, and skips repeats. Rows of one date stay in the file's order.
-fn billed_rows(rows: [Row]) -> List<Row> {
+fn sorted_without_repeats(rows: [Row]) -> List<Row> {
   claim are_oldest_first(result) and export_rules.are_kept_from(result, rows)
 
   by_date = rows.group_by(row => row.date)
@@ -93,14 +93,22 @@ pub proof fn date_appended(earlier: [Row], added: [Row], date: time.Date) {
   }
 }
 
-// Returns how many of the rows lead up to the opening plan. The rest are the year's requests.
+// The rows are oldest first. Returns how many lead up to the opening plan, and aren't requests.
 fn opening_count(rows: [Row], year: time.Year) -> Int {
   claim 0 <= result <= rows.size
   claim if are_oldest_first(rows) { rows[result..] == export_rules.asked_in(year, rows) }
 
+  start = requests_start(rows, year)
+  rows.partition_point(row => row.date < start)
+}
+
+// Returns the first date whose rows are requests. Somebody who joins on January 1 has no earlier
+// plan to change, so that day's rows only settle what they open on. If they opened on the first of
+// them and asked for the rest, joining and cancelling that day would cost a month.
+fn requests_start(rows: [Row], year: time.Year) -> time.Date {
   new_year = time.Date { year, month: 1, day: 1 }
-  if rows.first()?.date == new_year { return rows.partition_point(row => row.date <= new_year) }
-  rows.partition_point(row => row.date.year < year)
+  joins_on_new_year = rows.first()?.date == new_year
+  if joins_on_new_year { time.Date { ..new_year, day: 2 } } else { new_year }
 }
 
 fn month_of(asked: [Row], period: time.YearMonth) -> Month {

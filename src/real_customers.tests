@@ -8,7 +8,7 @@ fn row(name: Str, date: Str, plan: Plan) -> Row {
 
 // Returns the one customer who has these rows.
 fn only(rows: [(Str, Plan)]) -> Customer {
-  [found] = billed(rows.map(((date, plan)) => row("1", date, plan)), :alder, 2026)
+  [found] = from_rows(rows.map(((date, plan)) => row("1", date, plan)), :alder, 2026)
     else panic("one customer")
   found
 }
@@ -37,7 +37,7 @@ test "a customer with no row before the year opens on their last row of January 
 
 test "later years have no effect, and someone with only those is left out" {
   expect story([("2027-01-01", large), ("2026-12-31", small)]) == "No plan, 2026-12-31 Small"
-  expect billed([row("1", each("2027-01-01", "9999-12-31"), small)], :alder, 2026).is_empty()
+  expect from_rows([row("1", each("2027-01-01", "9999-12-31"), small)], :alder, 2026).is_empty()
 }
 
 test "a habit compares each request with the price that was wanted before it" {
@@ -67,7 +67,7 @@ test "an undo still counts when it repeats a row from before the year, or the op
 
 test "customers come in the byte order of their ids" {
   rows = ["é", "a", "C9", "C10", "7", "007", "C1"].map(name => row(name, "2026-01-01", small))
-  expect billed(rows, :alder, 2026).map(found => found.id.name)
+  expect from_rows(rows, :alder, 2026).map(found => found.id.name)
     == ["007", "7", "C1", "C10", "C9", "a", "é"]
 }
 
@@ -161,7 +161,7 @@ test "the customers are the plain version's" (
   company: Company,
 ) {
   rows = sketched(sketches) + repetitive(bursts)
-  expect billed(rows, company, 2026)
+  expect from_rows(rows, company, 2026)
     == names.filter_map(name => modeled(rows, Id { company, name }))
 }
 
@@ -182,7 +182,7 @@ test "the order of the rows matters only within a customer's date" (
     }
   }
 
-  expect billed(shuffled, company, 2026) == billed(rows, company, 2026)
+  expect from_rows(shuffled, company, 2026) == from_rows(rows, company, 2026)
 }
 
 test "writing a row twice in succession changes no customer" (
@@ -194,11 +194,11 @@ test "writing a row twice in succession changes no customer" (
   if rows.is_empty() { return }
 
   at = choice % rows.size
-  expect billed(rows[..at + 1] + rows[at..], company, 2026) == billed(rows, company, 2026)
+  expect from_rows(rows[..at + 1] + rows[at..], company, 2026) == from_rows(rows, company, 2026)
 }
 
 fn common_bills(rows: [Row], company: Company) -> List<List<history.Usd>> {
-  billed(rows, company, 2026).map(found => model.bills(found.history, policy.common))
+  from_rows(rows, company, 2026).map(found => model.bills(found.history, policy.common))
 }
 
 test "skipping repeats changes no bill under the common policy" (
@@ -235,7 +235,7 @@ test "each month opens on the plan in the customer's last row before it" (
   company: Company,
 ) {
   rows = repetitive(bursts)
-  for found in billed(rows, company, 2026) {
+  for found in from_rows(rows, company, 2026) {
     ordered = rows.filter(own => own.id == found.id).sorted_by(own => own.date)
     for index, lived in model.months(found.history, policy.common) {
       first_day = time.Date { year: 2026, month: index + 1, day: 1 }
@@ -255,5 +255,5 @@ test "many rows of two dates keep their order" {
     })
   })
 
-  expect billed(rows, :alder, 2026) == [modeled(rows, rows[0].id) else panic("they have rows")]
+  expect from_rows(rows, :alder, 2026) == [modeled(rows, rows[0].id) else panic("they have rows")]
 }

@@ -23,7 +23,8 @@ pub data BilledYear {
 pub fn Roster.of_export(rows: [Row], year: time.Year) -> Roster {
   claim result.year() == year
   claim every company: Company {
-    result is :real(billed) and billed.side(company) == real_customers.billed(rows, company, year)
+    result is :real(billed)
+      and billed.side(company) == real_customers.from_rows(rows, company, year)
   }
 
   claim result is :real(billed)
@@ -32,8 +33,8 @@ pub fn Roster.of_export(rows: [Row], year: time.Year) -> Roster {
 
   :real(BilledYear {
     year,
-    alder: real_customers.billed(rows, :alder, year),
-    birch: real_customers.billed(rows, :birch, year),
+    alder: real_customers.from_rows(rows, :alder, year),
+    birch: real_customers.from_rows(rows, :birch, year),
     rows_read: rows.size,
     rows_later: rows.count(row => row.date.year > year),
     rows_repeated: repeats.count(rows, year),
