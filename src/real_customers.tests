@@ -84,28 +84,30 @@ type DateIndex = Int where 0 <= it < 8
 type Dollars = Int where 0 <= it < 3
 data RowSketch { company: Company, name: NameIndex, date: DateIndex, price: Dollars }
 
-// Each row's plan has a name of its own, so no row can pass for another.
-fn sketched(sketches: [RowSketch]) -> List<Row> {
-  List.filled_by(sketches.size, index => {
-    sketch = sketches[index]
-    plan = Plan { name: "Plan {index}", price: history.Usd.units(100 * sketch.price) }
-    id = Id { company: sketch.company, name: names[sketch.name] }
-    Row { ..row("", dates[sketch.date], plan), id }
-  })
+fn RowSketch.row(self, plan_name: Str) -> Row {
+  plan = Plan { name: plan_name, price: history.Usd.units(100 * @price) }
+  Row { ..row("", dates[@date], plan), id: Id { company: @company, name: names[@name] } }
 }
 
-// Here, rows with the same price and one of two names have the same plan. Each is followed by
-// further requests on its date, so there are many repeats, and many of them undo a change.
+// A row, and then further requests from its customer on its date.
 data Burst { first: RowSketch, further: List<(Bool, Dollars)> }
 
-fn repetitive(bursts: [Burst]) -> List<Row> {
-  bursts.flat_map(burst => {
-    first = sketched([burst.first])[0]
-    [first] + burst.further.map(((is_twin, dollars)) => {
-      name = if is_twin { "Twin" } else { first.plan.name }
-      Row { ..first, plan: Plan { name, price: history.Usd.units(100 * dollars) } }
-    })
-  })
+// Every generated test takes one of these. A single row's plan has a name of its own, so it shows
+// if that row is lost or moved. The bursts share two names, so they have many repeats, and many of
+// those undo a change.
+data ExportSketch { singles: List<RowSketch>, bursts: List<Burst> }
+
+fn ExportSketch.rows(self) -> List<Row> {
+  var rows = List<Row>()
+  for index, single in @singles { rows.push(single.row("Plan {index}")) }
+  for burst in @bursts {
+    rows.push(burst.first.row("Plan 0"))
+    for (is_twin, price) in burst.further {
+      rows.push(RowSketch { ..burst.first, price }.row(if is_twin { "Twin" } else { "Plan 0" }))
+    }
+  }
+
+  rows
 }
 
 // One date's rows without their repeats, unless the last is needed to end on the right plan.
@@ -155,23 +157,18 @@ fn modeled(rows: [Row], id: Id) -> Customer? {
   Customer { id, habit, history: History { first_plan, months } }
 }
 
-test "the customers are the plain version's" (
-  sketches: List<RowSketch>,
-  bursts: List<Burst>,
-  company: Company,
-) {
-  rows = sketched(sketches) + repetitive(bursts)
+test "the customers are the plain version's" (sketch: ExportSketch, company: Company) {
+  rows = sketch.rows()
   expect from_rows(rows, company, 2026)
     == names.filter_map(name => modeled(rows, Id { company, name }))
 }
 
 test "the order of the rows matters only within a customer's date" (
-  sketches: List<RowSketch>,
-  bursts: List<Burst>,
+  sketch: ExportSketch,
   company: Company,
   swaps: List<Size>,
 ) {
-  rows = sketched(sketches) + repetitive(bursts)
+  rows = sketch.rows()
   if rows.size < 2 { return }
 
   var shuffled = copy rows
@@ -186,15 +183,14 @@ test "the order of the rows matters only within a customer's date" (
 }
 
 test "writing a row twice in succession changes no customer" (
-  bursts: List<Burst>,
+  sketch: ExportSketch,
   company: Company,
-  choice: Size,
 ) {
-  rows = repetitive(bursts)
-  if rows.is_empty() { return }
-
-  at = choice % rows.size
-  expect from_rows(rows[..at + 1] + rows[at..], company, 2026) == from_rows(rows, company, 2026)
+  rows = sketch.rows()
+  original = from_rows(rows, company, 2026)
+  for at in 0..rows.size {
+    expect from_rows(rows[..at + 1] + rows[at..], company, 2026) == original
+  }
 }
 
 fn common_bills(rows: [Row], company: Company) -> List<List<history.Usd>> {
@@ -202,10 +198,10 @@ fn common_bills(rows: [Row], company: Company) -> List<List<history.Usd>> {
 }
 
 test "skipping repeats changes no bill under the common policy" (
-  bursts: List<Burst>,
+  sketch: ExportSketch,
   company: Company,
 ) {
-  rows = repetitive(bursts)
+  rows = sketch.rows()
 
   // With a name for each row's plan, none is a repeat.
   unskipped = List.filled_by(rows.size, index => {
@@ -222,19 +218,18 @@ fn last_of_each_date(rows: [Row]) -> List<Row> {
 }
 
 test "under the common policy, only a customer's last row of each date affects their bills" (
-  sketches: List<RowSketch>,
-  bursts: List<Burst>,
+  sketch: ExportSketch,
   company: Company,
 ) {
-  rows = sketched(sketches) + repetitive(bursts)
+  rows = sketch.rows()
   expect common_bills(rows, company) == common_bills(last_of_each_date(rows), company)
 }
 
 test "each month opens on the plan in the customer's last row before it" (
-  bursts: List<Burst>,
+  sketch: ExportSketch,
   company: Company,
 ) {
-  rows = repetitive(bursts)
+  rows = sketch.rows()
   for found in from_rows(rows, company, 2026) {
     ordered = rows.filter(own => own.id == found.id).sorted_by(own => own.date)
     for index, lived in model.months(found.history, policy.common) {
