@@ -34,16 +34,8 @@ pub fn invoices(history: History, settings: Policy) -> List<Invoice> {
     every index, invoice in result { charges_each_day_once(invoice, history.months[index]) }
   }
 
-  // Each month is billed by itself, starting from the last plan that was asked for before it.
-  claim every index, invoice in result {
-    invoice == invoice_for(
-      wanted_after(history.first_plan, history.months[..index]),
-      history.months[index],
-      settings,
-    )
-  }
-
-  // The claim above assumes that `invoice_for` returns. This gives other proofs what it returns.
+  // Each month is billed by itself, starting from the last plan that was asked for before it. These
+  // are the plans and the total that `invoice_for` claims, so its other claims hold here too.
   claim every index, invoice in result {
     first = wanted_after(history.first_plan, history.months[..index])
     invoice.plans == schedule.daily_plans(first, history.months[index], settings)

@@ -49,16 +49,10 @@ pub proof fn undoing_costs_nothing(detour: Detour) {
     == invoice_for(detour.opening, detour.plain, common)
   claim closing_plan(detour.opening, detour.taken) == closing_plan(detour.opening, detour.plain)
 
-  prove every day in 1..32 {
-    common_plan_on(day, detour.opening, detour.taken.requests)
-      == common_plan_on(day, detour.opening, detour.plain.requests)
-  } by {
-    same_plan_on(day, detour, detour.later)
-  }
+  same_plan_every_day(detour)
 }
 
-// So every invoice in a history is the same, with or without the detour in month `at`. These
-// are the invoices that `billing.invoices` claims to return.
+// So every invoice in a history is the same, with or without the detour in month `at`.
 pub proof fn undoing_changes_no_invoice(detour: Detour, plain: History, taken: History, at: Size) {
   require is_valid(detour)
   require has_had_no_effect(detour)
@@ -67,16 +61,9 @@ pub proof fn undoing_changes_no_invoice(detour: Detour, plain: History, taken: H
   require taken.first_plan == plain.first_plan
   require taken.months == plain.months.with_item_at(at, detour.taken)
 
-  claim every index, month in taken.months {
-    invoice_for(wanted_after(taken.first_plan, taken.months[..index]), month, common)
-      == invoice_for(
-        wanted_after(plain.first_plan, plain.months[..index]),
-        plain.months[index],
-        common,
-      )
-  }
+  claim billing.invoices(taken, common) == billing.invoices(plain, common)
 
-  undoing_costs_nothing(detour)
+  same_plan_every_day(detour)
   prove every count in 0..plain.months.size {
     wanted_after(plain.first_plan, taken.months[..count])
       == wanted_after(plain.first_plan, plain.months[..count])
@@ -168,6 +155,17 @@ proof fn stays_on_plan(day: Int, detour: Detour, count: Int) {
 
   if count > 0 {
     stays_on_plan(min(day, day_of(detour, count - 1)), detour, count - 1)
+  }
+}
+
+proof fn same_plan_every_day(detour: Detour) {
+  require is_valid(detour) and has_had_no_effect(detour)
+
+  claim every day in 1..32 {
+    common_plan_on(day, detour.opening, detour.taken.requests)
+      == common_plan_on(day, detour.opening, detour.plain.requests)
+  } by {
+    same_plan_on(day, detour, detour.later)
   }
 }
 
