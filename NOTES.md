@@ -39,39 +39,30 @@
 - With `--rounding daily-rate`, the month's opening plan is charged in full, and a change adds or
   credits the difference between the daily rates. The cents that its rate leaves out aren't credited.
 - Half a cent rounds up.
-- An Alder customer who undoes a downgrade days later pays more than before, because Alder credited
-  those days. Under the common policy they pay just what they would have with no change.
 
 ### The export
 - Fields are taken exactly as written: nothing is trimmed, and case matters. So `007` and `7` are
   two customers, and a line of only spaces is a bad row.
 - A price is digits, with perhaps a point and one or two more. `.5`, `5.`, `+5`, `1e3` and `3.490`
   are refused.
-- An ignored column may be named twice. A bad row is named by the line on which it starts, with one
-  reason. No refusal quotes the file.
+- Only an ignored column may be named twice.
+- Each bad row is named by the line on which it starts, with one reason and no quote from the file.
 - The rule about stray quotes (see README.md) covers the header too. The lines that such a row took
   in aren't checked as rows of their own.
-- A row is a repeat if any earlier one has the same company, customer, date, plan and price, with
-  prices compared as amounts. Repeats are skipped before the opening plan and the habit are found,
-  except for one that undoes a change (see README.md), which `--show` lists. Each copy of a bad row
-  is named by its own line.
-- Later years' rows have no effect, and someone with only those is left out. Someone who cancelled
-  before the year is still counted, with bills of $0.00.
+- Repeats (see README.md) are skipped before the opening plan and the habit are found, and `--show`
+  lists one that stays. The `Rows:` line counts the whole file's, even under `--show`. Three copies
+  are two repeats, `read` includes them, and a later year's row counts only as `after`.
+- Someone who cancelled before the year is still counted, with bills of $0.00.
 - A real customer's habit comes from comparing each of the year's requests with the price that they
   wanted before it, whether or not that had taken effect.
 
 ### The output
 - The count of histories is the edge cases plus the customers billed, even if some are the same.
-- `repeated` counts the whole file's repeats up to the end of the billed year, even under `--show`.
-  Three copies are two repeats. `read` includes them, and a later year's row counts only as `after`.
-- If the check fails on a real customer, the message has no id, line number, history or error text.
 - Anything that an old function raises counts as an error, and so does a bill that isn't a number.
 - A made-up customer's history depends only on the seed and their id, and not on `--customers`.
 - "Pays more" compares the totals for the whole year. Equal increases are listed by number for
   made-up customers, and in the byte order of the ids for real ones.
-- `--csv` lists everyone in that order, whatever `--top` is. The worst month is the one whose bill
-  rises most, and the earliest on a tie, even for a customer who pays less over the year.
-- `--csv` doesn't guard against formulas: a name such as `=1+1` is written as the export has it.
+- `--csv` lists everyone in that order, whatever `--top` is. A customer who pays less over the year
+  may still have a worst month.
 - The report and `--show` print a control character or a direction mark in a name as U+FFFD, so ids
-  that differ only in which of those they have look alike. `--csv`, the order of customers and the id
-  that's given to `--show` all use the name as the export has it.
+  that differ only in which of those they have look alike. Give `--show` the name as the export has it.
