@@ -65,4 +65,4 @@
 - `--csv` lists everyone in that order, whatever `--top` is. A customer who pays less over the year
   may still have a worst month.
 - The report and `--show` print a control character or a direction mark in a name as U+FFFD, so ids
-  that differ only in which of those they have look alike. Give `--show` the name as the export has it.
+  that differ only in which of those they have look alike. `--show` takes the export's spelling.

@@ -68,6 +68,7 @@ pub fn check_all(roster: Roster) -> Int {
   }
 
   for done, company in Company.all {
+    // Without this, the proof about every customer takes a long search.
     invariant every earlier in Company.all[..done] {
       every index in 0..roster.count(earlier) { has_agreed_for(roster, earlier, index) }
     }

@@ -103,6 +103,7 @@ fn prorated(opening: Plan, plans: [Plan], settings: Policy) -> Usd {
   // The sum is `days` times too large, which keeps fractions of a cent exact until the end.
   var scaled = opening.price.units * days, held = opening.price.units
   for index, plan in plans {
+    // This is why the common policy charges each day once. The days to come are at the held price.
     invariant if settings.days == :real and settings.rounding == :once {
       scaled == plans[..index].sum(each => each.price.units) + held * (days - index)
     }

@@ -145,6 +145,7 @@ proof fn same_day(day: Int, period: time.YearMonth, a: [Row], b: [Row]) {
   claim last_plan(on_day(day, period, a)) == last_plan(on_day(day, period, b))
 
   if (on_day(day, period, a) + on_day(day, period, b)).first() is some(row) {
+    // A day of the month that has a row is that row's date.
     prove on_day(day, period, a) == dated(row.date, a)
     prove on_day(day, period, b) == dated(row.date, b)  // The same goes for the other list.
   }
